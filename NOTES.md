@@ -1,0 +1,22 @@
+# Notes
+
+## Open questions
+- **What if the remainder is itself below the visible minimum?** Widening it would exaggerate it,
+  so it stays within one pixel of its fair share. It always gets at least one pixel.
+- **How large is the visible minimum?** The caller sets it, in pixels. By default it's twice the
+  ring's thickness, which is a sliver about two pixels wide.
+- **Do the partly transparent pixels of the rim count?** Yes, each as one whole pixel, so that the
+  pixels that are shared out, painted and tapped are the same ones.
+- **What about a category whose refunds exceed its spending?** A ring can't show a negative share,
+  so the amounts are refused. The caller decides whether to pass 0 instead.
+
+## Rules that must always hold
+1. The slices add up to exactly the ring's pixel count, whenever anything was spent.
+2. Every slice is less than one pixel away from its fair share.
+3. No spending vanishes. A category has a slice of at least the visible minimum, or else it's
+   counted in the labeled remainder, which is then painted.
+4. A slice for more money never has fewer pixels than a slice for less.
+5. A tap names the slice that's painted at that spot, even in the middle of an animation.
+6. A frame rewrites only the pixels that change owner, and an animation ends on the same picture
+   as painting its amounts from scratch.
+7. Each slice is one wedge: the ring's pixels are ranked clockwise, each of them once.
