@@ -1,6 +1,22 @@
-// Shares a whole number of pixels among amounts, by the largest remainder method.
+// Shares a whole number of pixels among categories. It knows nothing of where the pixels are.
 
 part proofs/shares
+
+// What each slice stands for, and how many pixels it gets. Both lists have an item for each
+// category, which is 0 if it has no slice of its own, and then one for the remainder.
+pub data Shares { amounts: List<Int>, sizes: List<Int> }
+
+// `negative` holds the category's index.
+pub type BadAmounts = negative(Int) | total_too_large
+
+BadAmounts is Shown {
+  fn text(self) -> Text {
+    match self {
+      :negative(index) => "the amount at index {index} is negative"
+      :total_too_large => "the amounts add up to more than an Int can hold"
+    }
+  }
+}
 
 // Whether `size` is less than one pixel from amount / total of all the pixels.
 pub spec fn is_fair(size: Int, amount: Int, total: Int, pixels: Int) -> Bool {
@@ -8,8 +24,126 @@ pub spec fn is_fair(size: Int, amount: Int, total: Int, pixels: Int) -> Bool {
   (size - 1) * total < amount * pixels < (size + 1) * total
 }
 
+// Whether an amount's exact share, before any rounding, is below the visible minimum.
+pub spec fn is_too_small(amount: Int, total: Int, pixels: Int, minimum: Int) -> Bool {
+  amount * pixels < minimum * total
+}
+
+pub fn share_out(amounts: [Int], pixels: Size, minimum: Int) -> Shares fails BadAmounts {
+  require pixels > 0, minimum > 0
+  spec total = amounts.sum()
+  spec remainder = amounts.size
+  claim succeeds == (amounts.all(amount => amount >= 0) and total <= Int.max_value())
+  claim if succeeds {
+    result.amounts.size == remainder + 1 and result.sizes.size == remainder + 1
+  }
+
+  // All of the money and all of the pixels are accounted for, in the same proportions.
+  claim if succeeds {
+    result.amounts.sum() == total and result.sizes.all(size => size >= 0)
+  }
+
+  claim if succeeds {
+    result.sizes.sum() == if total > 0 { pixels } else { 0 }
+  }
+
+  claim if succeeds and total > 0 {
+    every i, size in result.sizes { is_fair(size, result.amounts[i], total, pixels) }
+  }
+
+  // A category has a visible slice unless it's too small, and then its money is in the remainder.
+  claim if succeeds and total > 0 {
+    every i, amount in amounts {
+      if is_too_small(amount, total, pixels, minimum) {
+        result.amounts[i] == 0
+      } else {
+        result.amounts[i] == amount and result.sizes[i] >= minimum
+      }
+    }
+  }
+
+  // No spending is swallowed and none is made up, and more money never looks like less.
+  claim if succeeds {
+    every i, size in result.sizes { (size > 0) == (result.amounts[i] > 0) }
+  }
+
+  claim if succeeds {
+    every i in 0..=remainder {
+      every j in 0..=remainder {
+        if result.amounts[i] > result.amounts[j] { result.sizes[i] >= result.sizes[j] }
+      }
+    }
+  }
+
+  spent = add_up(amounts)
+  combined = combine_small(amounts, spent, pixels, minimum)
+  if spent == 0 {
+    return Shares { amounts: combined, sizes: List.filled(amounts.size + 1, 0) }
+  }
+
+  sizes = apportion(combined, spent, pixels)
+
+  prove every i, size in sizes {
+    (combined[i] > 0 or size == 0)
+      and (is_too_small(combined[i], spent, pixels, minimum) or size >= minimum)
+  } by {
+    fair_size_bounds(size, combined[i], spent, pixels, minimum)
+  }
+
+  prove every i in 0..amounts.size { combined[i] == 0 or combined[i] * pixels >= spent }
+
+  Shares { amounts: combined, sizes }
+}
+
+fn add_up(amounts: [Int]) -> Int fails BadAmounts {
+  claim succeeds == (amounts.all(amount => amount >= 0) and amounts.sum() <= Int.max_value())
+  claim if succeeds { result == amounts.sum() }
+
+  if amounts.find_where(amount => amount < 0) is some(index) { fail :negative(index) }
+
+  var total = 0
+  for i, amount in amounts {
+    invariant total == amounts[..i].sum()
+
+    total = total.checked_add(amount) else fail :total_too_large
+  }
+
+  total
+}
+
+// Moves the amounts that are too small to see into a new last item.
+fn combine_small(amounts: [Int], total: Int, pixels: Size, minimum: Int) -> List<Int> {
+  proved require amounts.all(amount => amount >= 0)
+  claim result.size == amounts.size + 1 and result.sum() == amounts.sum()
+  claim result.all(amount => amount >= 0)
+  claim every i, amount in amounts {
+    result[i] == if is_too_small(amount, total, pixels, minimum) { 0 } else { amount }
+  }
+
+  var combined = List<Int>(), remainder = 0
+  combined.reserve(amounts.size + 1)
+  for i, amount in amounts {
+    invariant combined.size == i and remainder >= 0
+    invariant combined.sum() + remainder == amounts[..i].sum()
+    invariant every j in 0..i {
+      combined[j] == if is_too_small(amounts[j], total, pixels, minimum) { 0 } else { amounts[j] }
+    }
+
+    if i128(amount) * pixels < i128(minimum) * total {
+      remainder += amount
+      combined.push(0)
+    } else {
+      combined.push(amount)
+    }
+  }
+
+  combined.push(remainder)
+  combined
+}
+
 // Gives each amount the whole pixels of its fair share, and then hands out the few that are left.
-pub fn apportion(amounts: [Int], total: Int, pixels: Size) -> List<Int> {
+// This is the largest remainder method, apart from the exception that `priority` makes.
+fn apportion(amounts: [Int], total: Int, pixels: Size) -> List<Int> {
   proved require amounts.all(amount => amount >= 0), total == amounts.sum(), total > 0
   proved require pixels > 0
   claim result.size == amounts.size and result.sum() == pixels

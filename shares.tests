@@ -10,3 +10,26 @@ test "the largest total is shared exactly" {
   total = Int.max_value()
   expect apportion([total / 2, total / 2 + 1], total, 13_000_001) == [6_500_000, 6_500_001]
 }
+
+test "a category at the minimum keeps its slice, and those below it are combined" {
+  expect share_out([871, 49, 50, 0, 30], 100, 5)
+    == Shares { amounts: [871, 0, 50, 0, 0, 79], sizes: [87, 0, 5, 0, 0, 8] }
+}
+
+test "a cent beside a fortune gets one pixel, and no more" {
+  expect share_out([1, 1_000_000_000], 100, 5).sizes == [0, 99, 1]
+}
+
+test "the remainder takes the whole ring if every category is too small" {
+  expect share_out([1, 1, 1], 10, each(4, 11, Int.max_value())).sizes == [0, 0, 0, 10]
+}
+
+test "there are no slices if nothing was spent" {
+  expect share_out([0, 0], 10, 1).sizes == [0, 0, 0]
+  expect share_out([], 10, 1).sizes == [0]
+}
+
+test "amounts that a ring can't show are refused" {
+  expect share_out([5, -1], 10, 1) fails :negative(1)
+  expect share_out([Int.max_value(), 1], 10, 1) fails :total_too_large
+}
