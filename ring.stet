@@ -12,6 +12,9 @@ type RingPixel = u32
 
 const offset_mask: u32 = 0xff_ffff
 
+// Three bytes, such as 0xRRGGBB. They're copied as they are, so any order of channels works.
+pub type Color = u32 where it <= 0xff_ffff
+
 // The shape of a ring, in a square picture whose sides are `diameter` pixels long.
 pub type Ring {
   pub readonly diameter: Diameter,
@@ -43,6 +46,13 @@ pub fn Ring.new(diameter: Int, thickness: Int) -> Ring fails BadShape {
 
 // How many pixels the ring has to share out, counting the partly covered ones on its rims.
 pub fn Ring.pixel_count(self) -> Size { @ranked.size }
+
+// Paints the ranks from `start` up to `end`, and no other pixels.
+internal fn Ring.fill(self, start: Int, end: Int, color: Color, edit picture: [u32]) {
+  for pixel in @ranked[start..end] {
+    picture[pixel & offset_mask] = (pixel & ~offset_mask) | color
+  }
+}
 
 // Returns the rank of the pixel in column x and row y, or none if it isn't one of the ring's.
 internal fn Ring.rank_at(self, x: Int, y: Int) -> Size? {
