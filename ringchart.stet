@@ -1,8 +1,127 @@
 // Draws small spending rings in which each category gets its fair whole number of pixels.
+//
+// Make a `Ring` for the size that you want and a `Chart` for your categories. Give the chart its
+// amounts with `show`, put its `picture` on the screen, and pass taps to `slice_at`.
 
 pub module
 
+import ./canvas { Canvas }
+import ./layout { edges_of }
 import ./ring as rings
+import ./shares as sharing { Shares, share_out }
 
 pub type Ring = rings.Ring
+pub type Color = rings.Color
 pub type BadShape = rings.BadShape
+pub type BadAmounts = sharing.BadAmounts
+
+pub data Category { label: Text, color: Color }
+
+// A number of pixels. It can't be 0, since rounding could then swallow a category.
+pub type VisibleMinimum = Int where it >= 1
+
+pub data Options {
+  // A category whose fair share is fewer pixels than this goes into the remainder. If it's none,
+  // it's twice the ring's thickness, which is a sliver about two pixels wide.
+  visible_minimum: VisibleMinimum? = none,
+  remainder: Category = Category { label: "Other", color: 0x8a9099 },
+
+  // The ring's color while nothing has been spent.
+  empty_color: Color = 0xe3e6ea,
+}
+
+// What a slice stands for. Each number is an index into the chart's categories.
+pub type Owner = category(Int) | remainder(List<Int>)
+
+pub data Slice { owner: Owner, label: Text, color: Color, amount: Int, pixel_count: Int }
+
+// The canvas has a wedge for each category, then one for the remainder, and last one for the empty
+// ring. A wedge that isn't needed has no pixels.
+pub type Chart {
+  categories: List<Category>,
+  remainder: Category,
+  visible_minimum: VisibleMinimum,
+  amounts: List<Int>,
+  shares: Shares,
+  canvas: Canvas,
+}
+
+// Makes a chart in which nothing has been spent. Its slices will run clockwise from twelve o'clock
+// in the order of `categories`, with the remainder last.
+pub fn Chart.new(
+  take ring: Ring,
+  take categories: List<Category>,
+  options: Options = Options {},
+) -> Chart {
+  colors =
+    categories.map(category => category.color) + [options.remainder.color, options.empty_color]
+  zeros = List.filled(categories.size + 1, 0)
+  Chart {
+    amounts: List.filled(categories.size, 0),
+    categories,
+    remainder: options.remainder,
+    visible_minimum: options.visible_minimum else (2 * ring.thickness),
+    shares: Shares { amounts: zeros, sizes: zeros },
+    canvas: Canvas.new(ring, colors),
+  }
+}
+
+// Paints new amounts at once. There's one for each category, in any whole unit, such as cents. If
+// they're refused, the chart stays as it was.
+pub fn Chart.show(edit self, amounts: [Int]) fails BadAmounts {
+  require amounts.size == @category_count()
+
+  @shares = share_out(amounts, @pixel_count(), @visible_minimum)
+  @amounts.copy_from(amounts)
+  _ = @canvas.move_edges(edges_of(@shares.sizes, @pixel_count()))
+}
+
+pub fn Chart.category_count(self) -> Size { @categories.size }
+
+// How many pixels the ring has.
+pub fn Chart.pixel_count(self) -> Size { @canvas.ring.pixel_count() }
+
+// The square picture, row by row from the top. A pixel is a Color with its alpha in the top byte,
+// not premultiplied, and is 0 if it's off the ring.
+pub fn Chart.picture(self) -> [u32] { @canvas.picture }
+
+// The slices in clockwise order, as for a legend.
+pub fn Chart.slices(self) -> List<Slice> {
+  var slices = List<Slice>()
+  for wedge, size in @shares.sizes {
+    if size > 0 { slices.push(@slice(wedge)) }
+  }
+
+  slices
+}
+
+// Returns the slice that's painted in column x and row y of the picture, if there is one.
+pub fn Chart.slice_at(self, x: Int, y: Int) -> Slice? {
+  wedge = try @canvas.wedge_at(x, y)
+  if wedge < @shares.sizes.size { @slice(wedge) } else { none }
+}
+
+fn Chart.slice(self, wedge: Int) -> Slice {
+  pixel_count = @shares.sizes[wedge]
+  if @categories.get(wedge) is some(Category { label, color }) {
+    return Slice { owner: :category(wedge), label, color, amount: @amounts[wedge], pixel_count }
+  }
+
+  Slice {
+    owner: :remainder(@combined_categories()),
+    label: @remainder.label,
+    color: @remainder.color,
+    amount: @shares.amounts[wedge],
+    pixel_count,
+  }
+}
+
+// The categories that spent something but have no slice of their own.
+fn Chart.combined_categories(self) -> List<Int> {
+  var combined = List<Int>()
+  for index, amount in @amounts {
+    if amount > 0 and @shares.sizes[index] == 0 { combined.push(index) }
+  }
+
+  combined
+}

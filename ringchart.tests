@@ -1,0 +1,106 @@
+// Category i has the color i + 1.
+fn numbered(count: Size) -> List<Category> {
+  List.filled_by(count, i => Category { label: "category {i}", color: u32(i + 1) })
+}
+
+fn Chart.painted(self, color: Color) -> Int {
+  @picture().count(pixel => pixel != 0 and (pixel & 0xff_ffff) == color)
+}
+
+fn expect_taps_match_paint(chart: Chart) {
+  diameter = chart.canvas.ring.diameter
+  for offset, pixel in chart.picture() {
+    color = pixel & 0xff_ffff
+    label = chart.slice_at(offset % diameter, offset / diameter)?.label
+    if pixel == 0 or color == Options {}.empty_color {
+      expect label is none
+    } else if color == Options {}.remainder.color {
+      expect label == "Other"
+    } else {
+      expect label == "category {color - 1}"
+    }
+  }
+}
+
+test "four equal amounts get a quarter each, clockwise from the top" {
+  var chart = Chart.new(Ring.new(20, 5), numbered(4))
+  chart.show([25, 25, 25, 25])
+  for i, (x, y) in [(10, 1), (18, 10), (9, 18), (1, 9)] {
+    expect chart.slice_at(x, y)?.owner == :category(i)
+    expect 4 * chart.painted(u32(i + 1)) == chart.pixel_count()
+  }
+
+  for (x, y) in [(10, 10), (0, 0), (-1, 10), (21, 9)] { expect chart.slice_at(x, y) is none }
+}
+
+test "the remainder has the caller's label, and lists the categories in it" {
+  options = Options {
+    visible_minimum: 30,
+    remainder: Category { label: "Autres", color: 0x123456 },
+  }
+
+  var chart = Chart.new(Ring.new(20, 5), numbered(4), options)
+  chart.show([90, 900, 0, 10])
+  [large, rest] = chart.slices() else panic("there should be two slices")
+  expect large.owner == :category(1) and large.amount == 900
+  expect rest.owner == :remainder([0, 3]) and rest.amount == 100 and rest.label == "Autres"
+  expect chart.painted(0x123456) == rest.pixel_count
+  expect chart.slice_at(9, 1) == rest
+}
+
+test "the default minimum is twice the ring's thickness" {
+  var chart = Chart.new(Ring.new(20, 5), numbered(3))
+  chart.show([chart.pixel_count() - 19, 10, 9])
+  expect chart.slices().map(slice => slice.owner) == [:category(0), :category(1), :remainder([2])]
+}
+
+test "a remainder of one pixel isn't lost in the faint part of the rim" {
+  var chart = Chart.new(Ring.new(each(5..65), 2), numbered(2))
+  chart.show([1_000_000_000, 1])
+  pixels = chart.picture().filter(pixel => (pixel & 0xff_ffff) == chart.remainder.color)
+  expect pixels.size == 1 and (pixels[0] >> 24) >= 192
+}
+
+test "a chart with no spending is a plain ring, with nothing to tap" {
+  var chart = Chart.new(Ring.new(9, 2), numbered(each(0, 2)))
+  if each(false, true) {
+    chart.show(List.filled(chart.category_count(), 5))
+    chart.show(List.filled(chart.category_count(), 0))
+  }
+
+  expect chart.slices().is_empty()
+  expect chart.painted(Options {}.empty_color) == chart.pixel_count()
+  expect_taps_match_paint(chart)
+}
+
+test "refused amounts change nothing" {
+  var chart = Chart.new(Ring.new(9, 2), numbered(2))
+  chart.show([1, 2])
+  (picture, slices) = (copy chart.picture(), chart.slices())
+  expect chart.show([3, -1]) fails :negative(1)
+  expect chart.show([Int.max_value(), 1]) fails :total_too_large
+  expect chart.picture() == picture and chart.slices() == slices
+}
+
+test "the legend, the picture and taps agree with the amounts" (amounts: List<u32>, size: u8) {
+  var chart = Chart.new(Ring.new(7 + size % 16, 3), numbered(amounts.size))
+  chart.show(amounts.map(amount => Int(amount)))
+  total = amounts.sum(amount => Int(amount))
+
+  var times_listed = List.filled(amounts.size, 0)
+  for slice in chart.slices() {
+    members: List<Int> = match slice.owner {
+      :category(index) => [index]
+      :remainder(indexes) => indexes
+    }
+
+    for index in members { times_listed[index] += 1 }
+    expect slice.amount == members.sum(index => Int(amounts[index]))
+    expect slice.pixel_count == chart.painted(slice.color)
+    expect (slice.pixel_count * total - slice.amount * chart.pixel_count()).abs() < total
+  }
+
+  expect times_listed == amounts.map(amount => Int(amount > 0))
+  expect total == 0 or chart.slices().sum(slice => slice.pixel_count) == chart.pixel_count()
+  expect_taps_match_paint(chart)
+}
