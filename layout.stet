@@ -32,3 +32,43 @@ pub fn edges_of(sizes: [Int], pixels: Int) -> List<Int> {
 
   edges
 }
+
+// How far a move has got, from 0 to `finished`.
+pub const finished = 1 << 16
+pub type Progress = Int where 0 <= it <= finished
+
+// Returns the edges partway through a move from one layout to another.
+pub fn between(from: [Int], to: [Int], progress: Progress) -> List<Int> {
+  require from.size == to.size
+  claim result.size == from.size
+  claim if progress == 0 { result == from }
+  claim if progress == finished { result == to }
+  claim every pixels: Int {
+    if covers(from, pixels) and covers(to, pixels) { covers(result, pixels) }
+  }
+
+  // Rounding never takes a wedge outside its two sizes, so a thin one can't flicker as it travels.
+  claim every wedge in 0..from.size - 1 {
+    min(width(from, wedge), width(to, wedge))
+      <= width(result, wedge)
+      <= max(width(from, wedge), width(to, wedge))
+  }
+
+  List.filled_by(from.size, i => from[i] + ((to[i] - from[i]) * progress).floor_div(finished))
+}
+
+pub spec fn width(edges: [Int], wedge: Int) -> Int {
+  require 0 <= wedge < edges.size - 1
+
+  edges[wedge + 1] - edges[wedge]
+}
+
+// Turns time into progress that starts and ends gently, by the smoothstep curve.
+pub fn ease(elapsed: Duration, duration: Duration) -> Progress {
+  require elapsed >= 0s
+  claim (result == finished) == (elapsed >= duration)
+
+  if elapsed >= duration { return finished }
+  linear = Int(i128(elapsed.micros()) * finished / duration.micros())
+  linear * linear * (3 * finished - 2 * linear) / (finished * finished)
+}

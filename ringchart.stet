@@ -1,12 +1,13 @@
 // Draws small spending rings in which each category gets its fair whole number of pixels.
 //
 // Make a `Ring` for the size that you want and a `Chart` for your categories. Give the chart its
-// amounts with `show`, put its `picture` on the screen, and pass taps to `slice_at`.
+// amounts with `show`, or with `animate_to` and then `advance` on each frame. Put its `picture` on
+// the screen, and pass taps to `slice_at`.
 
 pub module
 
 import ./canvas { Canvas }
-import ./layout { edges_of }
+import ./layout { between, ease, edges_of, finished }
 import ./ring as rings
 import ./shares as sharing { Shares, share_out }
 
@@ -33,6 +34,7 @@ pub data Options {
 // What a slice stands for. Each number is an index into the chart's categories.
 pub type Owner = category(Int) | remainder(List<Int>)
 
+// During an animation, the numbers here are already those of the amounts that it's moving to.
 pub data Slice { owner: Owner, label: Text, color: Color, amount: Int, pixel_count: Int }
 
 // The canvas has a wedge for each category, then one for the remainder, and last one for the empty
@@ -44,7 +46,11 @@ pub type Chart {
   amounts: List<Int>,
   shares: Shares,
   canvas: Canvas,
+  animation: Animation? = none,
 }
+
+// A move from one list of edges to another.
+type Animation { from: List<Int>, to: List<Int>, duration: Duration, elapsed: Duration = 0s }
 
 // Makes a chart in which nothing has been spent. Its slices will run clockwise from twelve o'clock
 // in the order of `categories`, with the remainder last.
@@ -71,10 +77,43 @@ pub fn Chart.new(
 pub fn Chart.show(edit self, amounts: [Int]) fails BadAmounts {
   require amounts.size == @category_count()
 
+  @animate_to(amounts, 0s)
+}
+
+// Like `show`, but the slices' boundaries then move to their new places as you call `advance`. They
+// start from wherever they are, even in the middle of another animation. A duration of 0 paints at
+// once.
+pub fn Chart.animate_to(edit self, amounts: [Int], duration: Duration = 400ms) fails BadAmounts {
+  require amounts.size == @category_count(), duration >= 0s
+
   @shares = share_out(amounts, @pixel_count(), @visible_minimum)
   @amounts.copy_from(amounts)
-  _ = @canvas.move_edges(edges_of(@shares.sizes, @pixel_count()))
+  to = edges_of(@shares.sizes, @pixel_count())
+  if duration == 0s or to == @canvas.edges {
+    @animation = none
+    _ = @canvas.move_edges(to)
+    return
+  }
+
+  // Starting over would stall a caller that passes the same amounts on every frame.
+  if @animation is some(running) and running.to == to { return }
+  @animation = Animation { from: @canvas.edges, to, duration }
 }
+
+// Paints the next frame, given the time since the last one. It rewrites only the pixels that change
+// owner, and returns how many those were.
+pub fn Chart.advance(edit self, elapsed: Duration) -> Int {
+  require elapsed >= 0s
+
+  edit animation = @animation else return 0
+  animation.elapsed += elapsed
+  progress = ease(animation.elapsed, animation.duration)
+  edges = between(animation.from, animation.to, progress)
+  if progress == finished { @animation = none }
+  @canvas.move_edges(edges)
+}
+
+pub fn Chart.is_animating(self) -> Bool { @animation is not none }
 
 pub fn Chart.category_count(self) -> Size { @categories.size }
 

@@ -104,3 +104,78 @@ test "the legend, the picture and taps agree with the amounts" (amounts: List<u3
   expect total == 0 or chart.slices().sum(slice => slice.pixel_count) == chart.pixel_count()
   expect_taps_match_paint(chart)
 }
+
+test "an animation is halfway at half of its time, and ends on time" {
+  var chart = Chart.new(Ring.new(20, 5), numbered(2))
+  quarter = chart.pixel_count() / 4
+  chart.show([1, 3])
+  chart.animate_to([3, 1], 1s)
+  expect chart.painted(1) == quarter
+  expect chart.advance(500ms) == quarter
+  expect chart.painted(1) == 2 * quarter and chart.is_animating()
+  expect chart.advance(500ms) == quarter
+  expect chart.painted(1) == 3 * quarter and not chart.is_animating()
+  expect chart.advance(1s) == 0
+}
+
+test "repeating the amounts on every frame doesn't stall the animation" {
+  var chart = Chart.new(Ring.new(20, 5), numbered(2))
+  for _ in 0..25 {
+    chart.animate_to([3, 1])
+    _ = chart.advance(16ms)
+  }
+
+  chart.animate_to([3, 1])
+  expect not chart.is_animating()
+}
+
+test "a slice that's shrinking into the remainder still answers with its real amount" {
+  var chart = Chart.new(Ring.new(20, 5), numbered(2))
+  chart.show([7, 7])
+  chart.animate_to([7, 7000])
+  _ = chart.advance(200ms)
+  expect chart.slice_at(10, 1)
+    == Slice { owner: :category(0), label: "category 0", color: 1, amount: 7, pixel_count: 0 }
+}
+
+type Step = show([u8; 4]) | animate_to([u8; 4]) | advance(u8)
+type Steps = List<Step> where it.size <= 20
+
+test "interrupted animations keep taps right, and end on the right picture" (steps: Steps) {
+  ring = Ring.new(13, 4)
+  var chart = Chart.new(ring, numbered(4)), latest: List<Int> = [0, 0, 0, 0]
+  for step in steps {
+    before = copy chart.picture()
+    match step {
+      :show(amounts) => {
+        latest = amounts.map(amount => Int(amount))
+        chart.show(latest)
+        expect not chart.is_animating()
+      }
+      :animate_to(amounts) => {
+        latest = amounts.map(amount => Int(amount))
+        chart.animate_to(latest)
+        expect chart.advance(0s) == 0
+        expect chart.picture() == before
+      }
+      :advance(ms) => {
+        rewritten = chart.advance(Duration.from_ms(ms))
+        expect rewritten == count_differences(before, chart.picture())
+      }
+    }
+
+    expect_taps_match_paint(chart)
+  }
+
+  _ = chart.advance(400ms)
+  var fresh = Chart.new(ring, numbered(4))
+  fresh.show(latest)
+  expect chart.picture() == fresh.picture() and chart.slices() == fresh.slices()
+  expect not chart.is_animating()
+}
+
+fn count_differences(a: [u32], b: [u32]) -> Int {
+  var count = 0
+  for offset, pixel in a { count += Int(pixel != b[offset]) }
+  count
+}
