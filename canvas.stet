@@ -41,9 +41,19 @@ pub fn Canvas.wedge_at(self, x: Int, y: Int) -> Int? {
   @edges.partition_point(edge => edge <= rank) - 1
 }
 
+// Calls `put(x, y, pixel)` for each pixel that had another owner, or none, under the earlier edges.
+pub fn Canvas.each_change_since<E>(self, earlier: [Int], put: fn(Int, Int, u32) fails E) fails E {
+  each_gain(earlier, @edges, (_, start, end) => {
+    for rank in start..end {
+      offset = @ring.offset(rank)
+      put(offset % @ring.diameter, offset / @ring.diameter, @picture[offset])
+    }
+  })
+}
+
 // Calls `visit(wedge, start, end)` for each run of ranks that a wedge owns after a move but didn't
 // before it. A wedge has at most two, one on each side of where it was.
-fn each_gain(before: [Int], after: [Int], visit: fn(Int, Int, Int)) {
+fn each_gain<E>(before: [Int], after: [Int], visit: fn(Int, Int, Int) fails E) fails E {
   require before.size == after.size
 
   for wedge in 0..after.size - 1 {

@@ -47,6 +47,9 @@ pub fn Ring.new(diameter: Int, thickness: Int) -> Ring fails BadShape {
 // How many pixels the ring has to share out, counting the partly covered ones on its rims.
 pub fn Ring.pixel_count(self) -> Size { @ranked.size }
 
+// Where the pixel of this rank is in the picture, counting row by row.
+internal fn Ring.offset(self, rank: Int) -> Int { @ranked[rank] & offset_mask }
+
 // Paints the ranks from `start` up to `end`, and no other pixels.
 internal fn Ring.fill(self, start: Int, end: Int, color: Color, edit picture: [u32]) {
   for pixel in @ranked[start..end] {

@@ -47,6 +47,9 @@ pub type Chart {
   shares: Shares,
   canvas: Canvas,
   animation: Animation? = none,
+
+  // The edges at the last flush. They start as zeros, so that every pixel counts as changed.
+  flushed_edges: List<Int>,
 }
 
 // A move from one list of edges to another.
@@ -68,6 +71,7 @@ pub fn Chart.new(
     remainder: options.remainder,
     visible_minimum: options.visible_minimum else (2 * ring.thickness),
     shares: Shares { amounts: zeros, sizes: zeros },
+    flushed_edges: List.filled(colors.size + 1, 0),
     canvas: Canvas.new(ring, colors),
   }
 }
@@ -123,6 +127,30 @@ pub fn Chart.pixel_count(self) -> Size { @canvas.ring.pixel_count() }
 // The square picture, row by row from the top. A pixel is a Color with its alpha in the top byte,
 // not premultiplied, and is 0 if it's off the ring.
 pub fn Chart.picture(self) -> [u32] { @canvas.picture }
+
+// Keeps a surface of your own up to date, without copying the whole picture. It calls
+// `put(x, y, pixel)` for each pixel whose owner has changed since the last flush, or the first
+// time, for all of the ring's. If `put` fails, the next flush sends the whole ring again.
+pub fn Chart.flush<E>(edit self, put: fn(Int, Int, u32) fails E) fails E {
+  @canvas.each_change_since(@flushed_edges, put) catch failure {
+    @flushed_edges.fill(0)
+    fail failure
+  }
+
+  @flushed_edges.copy_from(@canvas.edges)
+}
+
+// Blends one of the picture's pixels over a background, for a surface that has no alpha.
+pub fn blend(pixel: u32, background: Color) -> Color {
+  alpha = pixel >> 24
+  var color: u32 = 0
+  for shift in [0, 8, 16] {
+    (front, back) = ((pixel >> shift) & 0xff, (background >> shift) & 0xff)
+    color |= ((front * alpha + back * (255 - alpha) + 127) / 255) << shift
+  }
+
+  color
+}
 
 // The slices in clockwise order, as for a legend.
 pub fn Chart.slices(self) -> List<Slice> {

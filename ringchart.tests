@@ -138,12 +138,13 @@ test "a slice that's shrinking into the remainder still answers with its real am
     == Slice { owner: :category(0), label: "category 0", color: 1, amount: 7, pixel_count: 0 }
 }
 
-type Step = show([u8; 4]) | animate_to([u8; 4]) | advance(u8)
+type Step = show([u8; 4]) | animate_to([u8; 4]) | advance(u8) | flush
 type Steps = List<Step> where it.size <= 20
 
 test "interrupted animations keep taps right, and end on the right picture" (steps: Steps) {
   ring = Ring.new(13, 4)
   var chart = Chart.new(ring, numbered(4)), latest: List<Int> = [0, 0, 0, 0]
+  var surface = List.filled(13 * 13, u32(0))
   for step in steps {
     before = copy chart.picture()
     match step {
@@ -162,6 +163,14 @@ test "interrupted animations keep taps right, and end on the right picture" (ste
         rewritten = chart.advance(Duration.from_ms(ms))
         expect rewritten == count_differences(before, chart.picture())
       }
+      :flush => {
+        chart.flush((x, y, pixel) => {
+          expect surface[y * 13 + x] != pixel
+          surface[y * 13 + x] = pixel
+        })
+
+        expect surface == chart.picture()
+      }
     }
 
     expect_taps_match_paint(chart)
@@ -178,4 +187,26 @@ fn count_differences(a: [u32], b: [u32]) -> Int {
   var count = 0
   for offset, pixel in a { count += Int(pixel != b[offset]) }
   count
+}
+
+data Unplugged {}
+
+test "a surface that failed partway through a flush gets the whole ring again" {
+  var chart = Chart.new(Ring.new(9, 2), numbered(2)), sent = 0
+  chart.show([1, 3])
+  chart.flush((_, _, _) => { sent += 1 })
+  expect sent == chart.pixel_count()
+
+  chart.show([3, 1])
+  expect chart.flush((_, y, _) => if y == 8 { fail Unplugged {} }) fails Unplugged {}
+
+  chart.show([1, 3])
+  chart.flush((_, _, _) => { sent += 1 })
+  expect sent == 2 * chart.pixel_count()
+}
+
+test blend {
+  0xff12_3456, 0xabcdef => 0x123456
+  0x0012_3456, 0xabcdef => 0xabcdef
+  0x80ff_00ff, 0x00ffff => 0x807fff
 }
