@@ -1,6 +1,7 @@
 // A picture of a ring that's cut into colored wedges. Painting and taps both go by one list of
 // edges, and the edges can't be moved without repainting, so the two can't disagree.
 
+import ./layout { covers }
 import ./ring { Color, Ring }
 
 // Wedge w has the color `colors[w]`, and owns the ranks from `edges[w]` up to `edges[w + 1]`.
@@ -10,6 +11,12 @@ pub type Canvas {
   pub readonly edges: List<Int>,
   pub readonly picture: List<u32>,
 }
+  claim @edges.size == @colors.size + 1 and covers(@edges, @ring.pixel_count())
+  claim if @ring.has_no_repeats() {
+    every wedge, color in @colors {
+      every rank in @edges[wedge]..@edges[wedge + 1] { @ring.color_in(@picture, rank) == color }
+    }
+  }
 
 // The last wedge starts with the whole ring.
 pub fn Canvas.new(take ring: Ring, take colors: List<Color>) -> Canvas {
@@ -25,11 +32,30 @@ pub fn Canvas.new(take ring: Ring, take colors: List<Color>) -> Canvas {
 
 // Repaints each pixel that changes owner, once, and returns how many there were.
 pub fn Canvas.move_edges(edit self, edges: [Int]) -> Int {
+  proved require edges.size == @edges.size, covers(edges, @ring.pixel_count())
+  claim @edges == edges
+
   var repainted = 0
-  each_gain(@edges, edges, (wedge, start, end) => {
-    @ring.fill(start, end, @colors[wedge], edit @picture)
-    repainted += end - start
-  })
+  for wedge, color in @colors {
+    invariant if @ring.has_no_repeats() {
+      every done in 0..wedge {
+        every rank in edges[done]..edges[done + 1] {
+          @ring.color_in(@picture, rank) == @colors[done]
+        }
+      }
+    }
+
+    invariant if @ring.has_no_repeats() {
+      every rank in edges[wedge]..@ring.pixel_count() {
+        @ring.color_in(@picture, rank) == @ring.color_in(old @picture, rank)
+      }
+    }
+
+    [behind, ahead] = gains(wedge, @edges, edges)
+    @ring.fill(behind.start, behind.end, color, edit @picture)
+    @ring.fill(ahead.start, ahead.end, color, edit @picture)
+    repainted += (behind.end - behind.start) + (ahead.end - ahead.start)
+  }
 
   @edges.copy_from(edges)
   repainted
@@ -37,28 +63,37 @@ pub fn Canvas.move_edges(edit self, edges: [Int]) -> Int {
 
 // Returns the wedge that owns the pixel in column x and row y, or none if it's off the ring.
 pub fn Canvas.wedge_at(self, x: Int, y: Int) -> Int? {
+  claim if result is some(wedge) and @ring.has_no_repeats() {
+    (@picture[y * @ring.diameter + x] & 0xff_ffff) == @colors[wedge]
+  }
+
   rank = try @ring.rank_at(x, y)
   @edges.partition_point(edge => edge <= rank) - 1
 }
 
 // Calls `put(x, y, pixel)` for each pixel that had another owner, or none, under the earlier edges.
 pub fn Canvas.each_change_since<E>(self, earlier: [Int], put: fn(Int, Int, u32) fails E) fails E {
-  each_gain(earlier, @edges, (_, start, end) => {
-    for rank in start..end {
-      offset = @ring.offset(rank)
-      put(offset % @ring.diameter, offset / @ring.diameter, @picture[offset])
+  require earlier.size == @edges.size
+
+  for wedge in 0..@colors.size {
+    for run in gains(wedge, earlier, @edges) {
+      for rank in run.start..run.end {
+        offset = @ring.offset(rank)
+        put(offset % @ring.diameter, offset / @ring.diameter, @picture[offset])
+      }
     }
-  })
+  }
 }
 
-// Calls `visit(wedge, start, end)` for each run of ranks that a wedge owns after a move but didn't
-// before it. A wedge has at most two, one on each side of where it was.
-fn each_gain<E>(before: [Int], after: [Int], visit: fn(Int, Int, Int) fails E) fails E {
-  require before.size == after.size
+// The ranks from `start` up to `end`.
+type Run { start: Int, end: Int }
 
-  for wedge in 0..after.size - 1 {
-    (start, end) = (after[wedge], after[wedge + 1])
-    if start < before[wedge] { visit(wedge, start, min(end, before[wedge])) }
-    if end > before[wedge + 1] { visit(wedge, max(start, before[wedge + 1]), end) }
-  }
+// The ranks that a wedge owns after a move but didn't before it. There's a run on each side of
+// where it was, and either may be empty.
+fn gains(wedge: Int, before: [Int], after: [Int]) -> [Run; 2] {
+  (start, end) = (after[wedge], after[wedge + 1])
+  [
+    Run { start, end: before[wedge].clamp(start, end) },
+    Run { start: before[wedge + 1].clamp(start, end), end },
+  ]
 }

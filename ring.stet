@@ -52,13 +52,48 @@ internal fn Ring.offset(self, rank: Int) -> Int { @ranked[rank] & offset_mask }
 
 // Paints the ranks from `start` up to `end`, and no other pixels.
 internal fn Ring.fill(self, start: Int, end: Int, color: Color, edit picture: [u32]) {
-  for pixel in @ranked[start..end] {
+  require 0 <= start <= end <= @pixel_count()
+  claim if @has_no_repeats() {
+    every rank in 0..@pixel_count() {
+      @color_in(picture, rank)
+        == if start <= rank < end { color } else { @color_in(old picture, rank) }
+    }
+  }
+
+  for done, pixel in @ranked[start..end] {
+    invariant if @has_no_repeats() {
+      every rank in 0..@pixel_count() {
+        @color_in(picture, rank)
+          == if start <= rank < start + done { color } else { @color_in(old picture, rank) }
+      }
+    }
+
+    prove (((pixel & ~offset_mask) | color) & 0xff_ffff) == color by bits
+    prove pixel == @ranked[start + done]
     picture[pixel & offset_mask] = (pixel & ~offset_mask) | color
+  }
+}
+
+// Whether each rank is a different pixel. That's tested of `Ring.new`, and not proved.
+internal spec fn Ring.has_no_repeats(self) -> Bool {
+  every a in 0..@pixel_count() {
+    every b in 0..@pixel_count() { a == b or @offset(a) != @offset(b) }
+  }
+}
+
+// The color that a picture has at the pixel of this rank, or -1 if it has no such pixel.
+internal spec fn Ring.color_in(self, picture: [u32], rank: Int) -> Int {
+  if 0 <= rank < @pixel_count() and @offset(rank) < picture.size {
+    Int(picture[@offset(rank)] & 0xff_ffff)
+  } else {
+    -1
   }
 }
 
 // Returns the rank of the pixel in column x and row y, or none if it isn't one of the ring's.
 internal fn Ring.rank_at(self, x: Int, y: Int) -> Size? {
+  claim if result is some(rank) { rank < @pixel_count() and @offset(rank) == y * @diameter + x }
+
   if not (0 <= x < @diameter and 0 <= y < @diameter) { return none }
 
   offset = y * @diameter + x

@@ -7,7 +7,7 @@
 pub module
 
 import ./canvas { Canvas }
-import ./layout { between, ease, edges_of, finished }
+import ./layout { between, covers, ease, edges_of, finished, width }
 import ./ring as rings
 import ./shares as sharing { Shares, share_out }
 
@@ -51,6 +51,23 @@ pub type Chart {
   // The edges at the last flush. They start as zeros, so that every pixel counts as changed.
   flushed_edges: List<Int>,
 }
+  claim @shares.sizes.size == @categories.size + 1 and @canvas.colors.size == @categories.size + 2
+  claim every wedge, category in @categories { @canvas.colors[wedge] == category.color }
+  claim @canvas.colors[@categories.size] == @remainder.color
+
+  // The wedges have the sizes that were shared out, or are on their way to them.
+  claim if @animation is some(animation) {
+    animation.from.size == @canvas.edges.size
+      and covers(animation.from, @canvas.ring.pixel_count())
+      and covers(animation.to, @canvas.ring.pixel_count())
+      and has_sizes(animation.to, @shares.sizes)
+  } else {
+    has_sizes(@canvas.edges, @shares.sizes)
+  }
+
+spec fn has_sizes(edges: [Int], sizes: [Int]) -> Bool {
+  edges.size == sizes.size + 2 and every wedge, size in sizes { width(edges, wedge) == size }
+}
 
 // A move from one list of edges to another.
 type Animation { from: List<Int>, to: List<Int>, duration: Duration, elapsed: Duration = 0s }
@@ -89,10 +106,17 @@ pub fn Chart.show(edit self, amounts: [Int]) fails BadAmounts {
 // once.
 pub fn Chart.animate_to(edit self, amounts: [Int], duration: Duration = 400ms) fails BadAmounts {
   require amounts.size == @category_count(), duration >= 0s
+  claim succeeds == (amounts.all(amount => amount >= 0) and amounts.sum() <= Int.max_value())
+  claim if succeeds {
+    @shares == share_out(amounts, @pixel_count(), @visible_minimum)
+  }
 
-  @shares = share_out(amounts, @pixel_count(), @visible_minimum)
+  claim if fails { identical(self, old self) }
+
+  pixels = @pixel_count()
+  @shares = share_out(amounts, pixels, @visible_minimum)
   @amounts.copy_from(amounts)
-  to = edges_of(@shares.sizes, @pixel_count())
+  to = edges_of(@shares.sizes, pixels)
   if duration == 0s or to == @canvas.edges {
     @animation = none
     _ = @canvas.move_edges(to)
@@ -164,6 +188,10 @@ pub fn Chart.slices(self) -> List<Slice> {
 
 // Returns the slice that's painted in column x and row y of the picture, if there is one.
 pub fn Chart.slice_at(self, x: Int, y: Int) -> Slice? {
+  claim if result is some(slice) and @canvas.ring.has_no_repeats() {
+    (@picture()[y * @canvas.ring.diameter + x] & 0xff_ffff) == slice.color
+  }
+
   wedge = try @canvas.wedge_at(x, y)
   if wedge < @shares.sizes.size { @slice(wedge) } else { none }
 }
