@@ -1,0 +1,43 @@
+// Animates a million categories on the largest ring, with nearly the largest total, and counts what
+// was really painted.
+import ringchart { Category, Chart, Options, Ring }
+
+const diameter = 4096
+const count = 1_000_000
+
+fn main() {
+  // A slice's color is its position, so the remainder's is `count`.
+  categories = List.filled_by(count, i => Category { label: "{i}", color: u32(i) })
+  options = Options { visible_minimum: 3, remainder: Category { label: "{count}", color: count } }
+  var chart = Chart.new(Ring.new(diameter, diameter / 2 - 1), categories, options)
+
+  amounts = List.filled_by(count, i => i * 7919 % count * 18_000_000)
+  chart.show(amounts.reversed())
+  chart.animate_to(amounts)
+  while chart.is_animating() { _ = chart.advance(100ms) }
+
+  var painted = List.filled(count + 1, 0)
+  for offset, pixel in chart.picture() {
+    color = pixel & 0xff_ffff
+    if pixel != 0 { painted[color] += 1 }
+    if offset % 100_003 == 0 {
+      expected: Text? = if pixel == 0 { none } else { "{color}" }
+      tapped = chart.slice_at(offset % diameter, offset / diameter)
+      if tapped?.label != expected { panic("the tap at offset {offset} names the wrong slice") }
+    }
+  }
+
+  total = amounts.sum()
+  slices = chart.slices()
+  if slices.sum(slice => slice.amount) != total { panic("some money is missing") }
+  if slices.sum(slice => painted[slice.color]) != chart.pixel_count() {
+    panic("the slices don't fill the ring")
+  }
+
+  for slice in slices {
+    error = i128(painted[slice.color]) * total - i128(slice.amount) * chart.pixel_count()
+    if error.abs() >= total {
+      panic("slice {slice.label} is a pixel or more from its share")
+    }
+  }
+}
