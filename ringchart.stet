@@ -25,7 +25,7 @@ pub data Options {
   // A category whose fair share is fewer pixels than this goes into the remainder. If it's none,
   // it's twice the ring's thickness, which is a sliver about two pixels wide.
   visible_minimum: VisibleMinimum? = none,
-  remainder: Category = Category { label: "Other", color: 0x8a9099 },
+  remainder: Category = Category { label: "Other", color: 0x5f6670 },
 
   // The ring's color while nothing has been spent.
   empty_color: Color = 0xe3e6ea,
