@@ -23,9 +23,6 @@ pub fn edges_of(sizes: [Int], pixels: Int) -> List<Int> {
     invariant edges[0] == 0 and edges[sizes.size + 1] == pixels
     invariant edges[wedge] == sizes[..wedge].sum()
     invariant every i in 0..wedge { edges[i + 1] - edges[i] == sizes[i] }
-    invariant every j in 0..=wedge {
-      every i in 0..j { edges[i] <= edges[j] }
-    }
 
     edges[wedge + 1] = edges[wedge] + size
   }

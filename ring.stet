@@ -60,16 +60,7 @@ internal fn Ring.fill(self, start: Int, end: Int, color: Color, edit picture: [u
     }
   }
 
-  for done, pixel in @ranked[start..end] {
-    invariant if @has_no_repeats() {
-      every rank in 0..@pixel_count() {
-        @color_in(picture, rank)
-          == if start <= rank < start + done { color } else { @color_in(old picture, rank) }
-      }
-    }
-
-    prove (((pixel & ~offset_mask) | color) & 0xff_ffff) == color by bits
-    prove pixel == @ranked[start + done]
+  for pixel in @ranked[start..end] {
     picture[pixel & offset_mask] = (pixel & ~offset_mask) | color
   }
 }

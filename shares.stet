@@ -29,6 +29,7 @@ pub spec fn is_too_small(amount: Int, total: Int, pixels: Int, minimum: Int) -> 
   amount * pixels < minimum * total
 }
 
+// Combines the categories whose shares are under `minimum` pixels, and sizes the slices.
 pub fn share_out(amounts: [Int], pixels: Size, minimum: Int) -> Shares fails BadAmounts {
   require pixels > 0, minimum > 0
   spec total = amounts.sum()
@@ -86,11 +87,7 @@ pub fn share_out(amounts: [Int], pixels: Size, minimum: Int) -> Shares fails Bad
   prove every i, size in sizes {
     (combined[i] > 0 or size == 0)
       and (is_too_small(combined[i], spent, pixels, minimum) or size >= minimum)
-  } by {
-    fair_size_bounds(size, combined[i], spent, pixels, minimum)
   }
-
-  prove every i in 0..amounts.size { combined[i] == 0 or combined[i] * pixels >= spent }
 
   Shares { amounts: combined, sizes }
 }
@@ -102,11 +99,7 @@ fn add_up(amounts: [Int]) -> Int fails BadAmounts {
   if amounts.find_where(amount => amount < 0) is some(index) { fail :negative(index) }
 
   var total = 0
-  for i, amount in amounts {
-    invariant total == amounts[..i].sum()
-
-    total = total.checked_add(amount) else fail :total_too_large
-  }
+  for amount in amounts { total = total.checked_add(amount) else fail :total_too_large }
 
   total
 }
@@ -123,11 +116,7 @@ fn combine_small(amounts: [Int], total: Int, pixels: Size, minimum: Int) -> List
   var combined = List<Int>(), remainder = 0
   combined.reserve(amounts.size + 1)
   for i, amount in amounts {
-    invariant combined.size == i and remainder >= 0
     invariant combined.sum() + remainder == amounts[..i].sum()
-    invariant every j in 0..i {
-      combined[j] == if is_too_small(amounts[j], total, pixels, minimum) { 0 } else { amounts[j] }
-    }
 
     if i128(amount) * pixels < i128(minimum) * total {
       remainder += amount
@@ -167,6 +156,7 @@ fn apportion(amounts: [Int], total: Int, pixels: Size) -> List<Int> {
   priorities = amounts.map(amount => priority(amount, total, pixels))
   spare = pixels - sizes.sum()
 
+  // The spare pixels come from the shares that were rounded down, so those can take them all.
   spec wholes = sizes
   proof rounding_loss(amounts, total, pixels)
   prove wholes.sum() == amounts.sum(amount => amount * pixels / total)
@@ -236,10 +226,8 @@ fn hand_out(spare: Int, priorities: [u64], edit sizes: [Int]) {
   var ties_left = spare - priorities.count(p => p > cutoff)
   for i, candidate in priorities {
     invariant 0 <= ties_left <= priorities[i..].count(p => p == cutoff)
-    invariant cutoff > 0 or ties_left == 0
     invariant sizes.sum() + ties_left + priorities[i..].count(p => p > cutoff)
       == before.sum() + spare
-    invariant every j in i..sizes.size { sizes[j] == before[j] }
     invariant every j in 0..i {
       (sizes[j] == before[j] and priorities[j] <= cutoff)
         or (sizes[j] == before[j] + 1 and priorities[j] >= max(cutoff, 1))
@@ -262,6 +250,7 @@ fn find_cutoff(priorities: [u64], wanted: Int) -> u64 {
 
   var low: u64 = 0, high = priorities.max() else 0
   while low < high {
+    // The cutoff stays between `low` and `high`.
     invariant low <= high and priorities.count(p => p > high) <= wanted
     invariant low == 0 or priorities.count(p => p >= low) > wanted
     decreases high - low

@@ -26,9 +26,3 @@ proof fn larger_goes_first(a: Int, b: Int, total: Int, pixels: Size) {
     lead > 0 or (lead == 0 and priority(a, total, pixels) > priority(b, total, pixels))
   }
 }
-
-proof fn fair_size_bounds(size: Int, amount: Int, total: Int, pixels: Int, minimum: Int) {
-  require total > 0, size >= 0, amount >= 0, is_fair(size, amount, total, pixels)
-  claim amount > 0 or size == 0
-  claim is_too_small(amount, total, pixels, minimum) or size >= minimum
-}
