@@ -97,6 +97,12 @@ pub fn Chart.new(
 // they're refused, the chart stays as it was.
 pub fn Chart.show(edit self, amounts: [Int]) fails BadAmounts {
   require amounts.size == @category_count()
+  claim succeeds == (amounts.all(amount => amount >= 0) and amounts.sum() <= Int.max_value())
+  claim if succeeds {
+    has_sizes(@canvas.edges, share_out(amounts, @pixel_count(), @visible_minimum).sizes)
+  } else {
+    identical(self, old self)
+  }
 
   @animate_to(amounts, 0s)
 }
@@ -132,6 +138,7 @@ pub fn Chart.animate_to(edit self, amounts: [Int], duration: Duration = 400ms) f
 // owner, and returns how many those were.
 pub fn Chart.advance(edit self, elapsed: Duration) -> Int {
   require elapsed >= 0s
+  claim @shares == old @shares
 
   edit animation = @animation else return 0
   animation.elapsed += elapsed
