@@ -20,3 +20,16 @@
 6. A frame rewrites only the pixels that change owner, and an animation ends on the same picture
    as painting its amounts from scratch.
 7. Each slice is one wedge: the ring's pixels are ranked clockwise, each of them once.
+
+## Other rules
+- Slices run clockwise from twelve o'clock in the order of the categories, with the remainder last.
+- A chart's categories are fixed. One with an amount of 0 has no slice, and isn't in the remainder.
+- Even a single small category goes into the remainder.
+- Spare pixels go first to a remainder that would otherwise vanish, and then to the slices that lost
+  the most by rounding down. The earlier slice wins a tie, so equal amounts may differ by a pixel.
+- If nothing was spent, the ring is painted in the empty color, and a tap on that names nothing.
+- Only the rims are smoothed. A pixel at a boundary has one owner, and only that owner's color.
+- During an animation, a tap goes by what's painted, but its numbers and the legend are already those
+  of the new amounts.
+- New amounts redirect an animation from where it is. If they lead to the boundaries that it's already
+  moving to, it keeps its timing.
