@@ -7,6 +7,12 @@ fn Chart.painted(self, color: Color) -> Int {
   @picture().count(pixel => pixel != 0 and (pixel & 0xff_ffff) == color)
 }
 
+// What a tap finds at each pixel of the picture.
+fn Chart.taps(self) -> List<Slice?> {
+  diameter = @canvas.ring.diameter
+  List.filled_by(diameter * diameter, offset => @slice_at(offset % diameter, offset / diameter))
+}
+
 fn expect_taps_match_paint(chart: Chart) {
   diameter = chart.canvas.ring.diameter
   for offset, pixel in chart.picture() {
@@ -138,6 +144,46 @@ test "a slice that's shrinking into the remainder still answers with its real am
     == Slice { owner: :category(0), label: "category 0", color: 1, amount: 7, pixel_count: 0 }
 }
 
+test "a remainder that's shrinking away answers with the new amounts, so it has no members" {
+  var chart = Chart.new(Ring.new(20, 5), numbered(3), Options { visible_minimum: 60 })
+  chart.show([70, 20, 10])
+  expect chart.slice_at(9, 1)?.owner == :remainder([1, 2]) and chart.slice_at(9, 1)?.amount == 30
+
+  // Its members grow out of it, or stop spending, or everything does.
+  chart.animate_to(each([30, 35, 35], [70, 0, 0], [0, 0, 0]))
+  expect chart.slices().all(slice => slice.owner is :category(_))
+
+  leaving = Slice {
+    owner: :remainder([]),
+    label: "Other",
+    color: 0x5f6670,
+    amount: 0,
+    pixel_count: 0,
+  }
+
+  while chart.is_animating() {
+    expect chart.painted(leaving.color) > 0
+    expect chart.taps().count(tap => tap == leaving) == chart.painted(leaving.color)
+    _ = chart.advance(100ms)
+  }
+
+  expect chart.painted(leaving.color) == 0 and chart.taps().all(tap => tap?.label != "Other")
+}
+
+test "a remainder that's shrinking lists the members that it will end with" {
+  var chart = Chart.new(Ring.new(20, 5), numbered(4), Options { visible_minimum: 60 })
+  chart.show([60, 20, 20, 0])
+  chart.animate_to([3, 95, 0, 2])
+  _ = chart.advance(200ms)
+
+  rest = chart.slice_at(9, 1) else panic("the remainder should still be painted there")
+  expect rest.owner == :remainder([0, 3]) and rest.amount == 5 and rest == chart.slices().last()
+  expect chart.painted(rest.color) > rest.pixel_count
+
+  _ = chart.advance(200ms)
+  expect chart.painted(rest.color) == rest.pixel_count
+}
+
 type Step = show([u8; 4]) | animate_to([u8; 4]) | advance(u8) | flush
 type Steps = List<Step> where it.size <= 20
 
@@ -181,6 +227,38 @@ test "interrupted animations keep taps right, and end on the right picture" (ste
   fresh.show(latest)
   expect chart.picture() == fresh.picture() and chart.slices() == fresh.slices()
   expect not chart.is_animating()
+}
+
+test "slices that share a color and a label are still told apart" (steps: Steps) {
+  same = Category { label: "Same", color: 0x777777 }
+  options = Options { remainder: same, empty_color: same.color }
+  var alike = Chart.new(Ring.new(13, 4), List.filled(4, same), options)
+
+  // This chart's picture shows who owns each pixel of the other's.
+  var distinct = Chart.new(Ring.new(13, 4), numbered(4))
+  for step in steps {
+    expect alike.play(step) == distinct.play(step)
+    expect_taps_match_paint(distinct)
+
+    expected = distinct.taps()
+    for offset, tap in alike.taps() {
+      expect tap
+        == expected[offset].map(slice => Slice { ..slice, label: same.label, color: same.color })
+    }
+  }
+}
+
+// Takes a step, and returns how many pixels it said that it rewrote or sent.
+fn Chart.play(edit self, step: Step) -> Int {
+  var count = 0
+  match step {
+    :show(amounts) => @show(amounts.map(amount => Int(amount)))
+    :animate_to(amounts) => @animate_to(amounts.map(amount => Int(amount)))
+    :advance(ms) => count = @advance(Duration.from_ms(ms))
+    :flush => @flush((_, _, _) => { count += 1 })
+  }
+
+  count
 }
 
 fn count_differences(a: [u32], b: [u32]) -> Int {
