@@ -12,10 +12,8 @@ pub type Canvas {
   pub readonly picture: List<u32>,
 }
   claim @edges.size == @colors.size + 1 and covers(@edges, @ring.pixel_count())
-  claim if @ring.has_no_repeats() {
-    every wedge, color in @colors {
-      every rank in @edges[wedge]..@edges[wedge + 1] { @ring.color_in(@picture, rank) == color }
-    }
+  claim every wedge, color in @colors {
+    every rank in @edges[wedge]..@edges[wedge + 1] { @ring.color_in(@picture, rank) == color }
   }
 
 // The last wedge starts with the whole ring.
@@ -37,18 +35,12 @@ pub fn Canvas.move_edges(edit self, edges: [Int]) -> Int {
 
   var repainted = 0
   for wedge, color in @colors {
-    invariant if @ring.has_no_repeats() {
-      every done in 0..wedge {
-        every rank in edges[done]..edges[done + 1] {
-          @ring.color_in(@picture, rank) == @colors[done]
-        }
-      }
+    invariant every done in 0..wedge {
+      every rank in edges[done]..edges[done + 1] { @ring.color_in(@picture, rank) == @colors[done] }
     }
 
-    invariant if @ring.has_no_repeats() {
-      every rank in edges[wedge]..@ring.pixel_count() {
-        @ring.color_in(@picture, rank) == @ring.color_in(old @picture, rank)
-      }
+    invariant every rank in edges[wedge]..@ring.pixel_count() {
+      @ring.color_in(@picture, rank) == @ring.color_in(old @picture, rank)
     }
 
     [behind, ahead] = gains(wedge, @edges, edges)
@@ -63,7 +55,7 @@ pub fn Canvas.move_edges(edit self, edges: [Int]) -> Int {
 
 // Returns the wedge that owns the pixel in column x and row y, or none if it's off the ring.
 pub fn Canvas.wedge_at(self, x: Int, y: Int) -> Int? {
-  claim if result is some(wedge) and @ring.has_no_repeats() {
+  claim if result is some(wedge) {
     (@picture[y * @ring.diameter + x] & 0xff_ffff) == @colors[wedge]
   }
 

@@ -1,6 +1,10 @@
 // Lists a ring's pixels and ranks them clockwise from twelve o'clock. Any wedge of the ring is then
 // a range of ranks. It's all done in integers, so every machine draws the same ring.
 
+import ./geometry { Spot, is_earlier, is_on_ring, spot_at }
+
+part proofs/ring
+
 // The largest ring whose offsets fit in the 24 bits that a RingPixel has for one.
 pub const max_diameter = 4096
 
@@ -20,6 +24,38 @@ pub type Ring {
   pub readonly diameter: Diameter,
   pub readonly thickness: Int,
   ranked: List<RingPixel>,
+}
+  claim 1 <= @thickness and 2 * @thickness < @diameter
+  claim are_on_ring(@ranked, @diameter, @diameter - 2 * @thickness)
+  claim are_clockwise(@ranked, @diameter)
+  claim are_distinct(@ranked)
+
+// Whether each pixel is in the picture, is between the rims, and isn't wholly transparent.
+spec fn are_on_ring(pixels: [RingPixel], diameter: Diameter, hole: Int) -> Bool {
+  every pixel in pixels {
+    (pixel & offset_mask) < diameter * diameter
+      and (pixel >> 24) > 0
+      and is_on_ring(spot_of(pixel, diameter), diameter, hole)
+  }
+}
+
+spec fn are_clockwise(pixels: [RingPixel], diameter: Diameter) -> Bool {
+  opaque
+  every j in 0..pixels.size {
+    every i in 0..j {
+      is_earlier(spot_of(pixels[i], diameter), spot_of(pixels[j], diameter))
+    }
+  }
+}
+
+spec fn are_distinct(pixels: [RingPixel]) -> Bool {
+  every j in 0..pixels.size {
+    every i in 0..j { (pixels[i] & offset_mask) != (pixels[j] & offset_mask) }
+  }
+}
+
+spec fn spot_of(pixel: RingPixel, diameter: Diameter) -> Spot {
+  spot_at(pixel & offset_mask, diameter)
 }
 
 pub data BadShape { diameter: Int, thickness: Int }
@@ -53,22 +89,13 @@ internal fn Ring.offset(self, rank: Int) -> Int { @ranked[rank] & offset_mask }
 // Paints the ranks from `start` up to `end`, and no other pixels.
 internal fn Ring.fill(self, start: Int, end: Int, color: Color, edit picture: [u32]) {
   require 0 <= start <= end <= @pixel_count()
-  claim if @has_no_repeats() {
-    every rank in 0..@pixel_count() {
-      @color_in(picture, rank)
-        == if start <= rank < end { color } else { @color_in(old picture, rank) }
-    }
+  claim every rank in 0..@pixel_count() {
+    @color_in(picture, rank)
+      == if start <= rank < end { color } else { @color_in(old picture, rank) }
   }
 
   for pixel in @ranked[start..end] {
     picture[pixel & offset_mask] = (pixel & ~offset_mask) | color
-  }
-}
-
-// Whether each rank is a different pixel. That's tested of `Ring.new`, and not proved.
-internal spec fn Ring.has_no_repeats(self) -> Bool {
-  every a in 0..@pixel_count() {
-    every b in 0..@pixel_count() { a == b or @offset(a) != @offset(b) }
   }
 }
 
@@ -109,15 +136,55 @@ internal fn Ring.rank_at(self, x: Int, y: Int) -> Size? {
 
 // Only the top right quarter is sorted. The other three are the same pixels, turned.
 fn rank_pixels(diameter: Diameter, hole: Int) -> List<RingPixel> {
+  proved require 0 < hole < diameter
+  claim are_on_ring(result, diameter, hole)
+  claim are_clockwise(result, diameter)
+  claim are_distinct(result)
+
+  quarter = sorted_quarter(diameter, hole)
+  ranked = all_four_quarters(quarter, diameter, hole)
+  proof turning_stays_on_ring(ranked, quarter, diameter, hole)
+  proof turning_keeps_order(ranked, quarter, diameter, hole)
+  proof clockwise_pixels_differ(ranked, diameter)
+  ranked
+}
+
+fn sorted_quarter(diameter: Diameter, hole: Int) -> List<Direction> {
+  proved require 0 < hole < diameter
+  claim result.size <= diameter * diameter
+  claim every direction in result { is_in_quarter(direction, diameter, hole) }
+  claim every j in 0..result.size {
+    every i in 0..j { is_earlier(result[i].spot(), result[j].spot()) }
+  }
+
   var quarter = top_right_quarter(diameter, hole)
+  spec unsorted = quarter
+  proof order_is_sortable(quarter)
   quarter.sort_with(comes_before)
+  proof permutation_distinct(quarter, unsorted, direction => direction)
+  prove every direction in quarter { is_in_quarter(direction, diameter, hole) }
+  prove every j in 0..quarter.size {
+    every i in 0..j { is_earlier(quarter[i].spot(), quarter[j].spot()) }
+  } by {
+    order_has_no_ties(quarter[i], quarter[j])
+  }
+
+  quarter
+}
+
+fn all_four_quarters(quarter: [Direction], diameter: Diameter, hole: Int) -> List<RingPixel> {
+  proved require 0 < hole < diameter, quarter.size <= diameter * diameter
+  proved require every direction in quarter { is_in_quarter(direction, diameter, hole) }
+  claim has_turns_of(result, quarter, quarter.size, diameter)
 
   var ranked = List.filled(4 * quarter.size, u32(0))
   for rank, first in quarter {
-    alpha = u32(coverage(first, diameter, hole)) << 24
+    invariant has_turns_of(ranked, quarter, rank, diameter)
+
+    alpha = coverage(first, diameter, hole)
     var direction = first
     for turns in 0..4 {
-      ranked[turns * quarter.size + rank] = alpha | u32(direction.offset(diameter))
+      ranked[turns * quarter.size + rank] = pack(alpha, direction, diameter)
       direction = Direction { right: direction.up, up: -direction.right }
     }
   }
@@ -128,19 +195,60 @@ fn rank_pixels(diameter: Diameter, hole: Int) -> List<RingPixel> {
 // Lists the pixels from twelve o'clock up to three, but not those at exactly three. A pixel is in
 // the ring if its center is between the rims, or less than half a pixel beyond one.
 fn top_right_quarter(diameter: Diameter, hole: Int) -> List<Direction> {
+  proved require 0 < hole < diameter
+  claim result.size <= diameter * diameter
+  claim every direction in result { is_in_quarter(direction, diameter, hole) }
+  claim result.all_distinct(direction => direction)
+
   var quarter = List<Direction>()
   for y in reverse 0..diameter / 2 {
-    up = diameter - 1 - 2 * y
+    invariant quarter.size <= (diameter / 2 - y) * diameter
+    invariant quarter.all_distinct(direction => direction)
+    invariant every listed in quarter {
+      is_in_quarter(listed, diameter, hole) and listed.up <= diameter - 1 - 2 * y
+    }
 
-    // The row's ends are worked out, so that the hole and the corners cost nothing.
-    nearest = if up < hole { (squared(hole - 1) - squared(up)).isqrt() + 1 } else { 0 }
-    farthest = (squared(diameter + 1) - squared(up) - 1).isqrt()
-    for x in (diameter + nearest) / 2..(diameter + farthest + 1) / 2 {
+    up = diameter - 1 - 2 * y
+    (start, end) = columns_in_row(up, diameter, hole)
+    for x in start..end {
+      invariant quarter.size <= (diameter / 2 - y - 1) * diameter + x
+      invariant quarter.all_distinct(direction => direction)
+      invariant every listed in quarter {
+        is_in_quarter(listed, diameter, hole)
+          and (listed.up < up or (listed.up == up and listed.right < 2 * x + 1 - diameter))
+      }
+
       quarter.push(Direction { right: i16(2 * x + 1 - diameter), up: i16(up) })
     }
   }
 
   quarter
+}
+
+// Works out where the ring starts and ends in the right half of a row, so that the hole and the
+// corners cost nothing.
+fn columns_in_row(up: Int, diameter: Diameter, hole: Int) -> (Int, Int) {
+  proved require 0 < hole < diameter, 0 < up < diameter
+  claim 0 <= result.0 <= diameter and result.1 <= diameter
+  claim every x: Int {
+    spot = Spot { right: 2 * x + 1 - diameter, up }
+    (result.0 <= x < result.1) == (spot.right >= 0 and is_on_ring(spot, diameter, hole))
+  }
+
+  nearest = if up < hole { (squared(hole - 1) - squared(up)).isqrt() + 1 } else { 0 }
+  farthest = (squared(diameter + 1) - squared(up) - 1).isqrt()
+  prove every x: Int {
+    spot = Spot { right: 2 * x + 1 - diameter, up }
+    (nearest <= spot.right <= farthest) == (spot.right >= 0 and is_on_ring(spot, diameter, hole))
+  } by {
+    squares_keep_order(2 * x + 1 - diameter, nearest)
+    squares_keep_order(2 * x + 1 - diameter, nearest - 1)
+    squares_keep_order(2 * x + 1 - diameter, farthest)
+    squares_keep_order(2 * x + 1 - diameter, farthest + 1)
+    squares_keep_order(up, hole)
+  }
+
+  ((diameter + nearest) / 2, (diameter + farthest + 1) / 2)
 }
 
 // Orders two pixels of the top right quarter by angle, and outward if they have the same one.
@@ -152,6 +260,9 @@ fn comes_before(a: Direction, b: Direction) -> Bool {
 // How much of one of the ring's pixels is covered, from 1 to 255. Each rim fades over one pixel.
 // Over so short a way the squared distance is nearly linear, which saves a square root.
 fn coverage(direction: Direction, diameter: Diameter, hole: Int) -> u8 {
+  proved require 0 < hole < diameter, is_on_ring(direction.spot(), diameter, hole)
+  claim result > 0
+
   distance_squared = squared(direction.right) + squared(direction.up)
   if distance_squared > squared(diameter - 1) {
     u8((255 * (squared(diameter + 1) - distance_squared)).ceil_div(4 * diameter))
@@ -169,7 +280,18 @@ fn direction_to(offset: Int, diameter: Diameter) -> Direction {
   }
 }
 
+fn pack(alpha: u8, direction: Direction, diameter: Diameter) -> RingPixel {
+  proved require alpha > 0, direction.spot().is_pixel(diameter)
+  claim stands_for(result, direction.spot(), diameter)
+
+  (u32(alpha) << 24) | u32(direction.offset(diameter))
+}
+
 fn Direction.offset(self, diameter: Diameter) -> Int {
+  proved require @spot().is_pixel(diameter)
+  claim 0 <= result < diameter * diameter and spot_at(result, diameter) == @spot()
+
+  proof index_splits((diameter - 1 - @up) / 2, (diameter - 1 + @right) / 2, diameter)
   (diameter - 1 - @up) / 2 * diameter + (diameter - 1 + @right) / 2
 }
 

@@ -195,7 +195,7 @@ pub fn Chart.slices(self) -> List<Slice> {
 
 // Returns the slice that's painted in column x and row y of the picture, if there is one.
 pub fn Chart.slice_at(self, x: Int, y: Int) -> Slice? {
-  claim if result is some(slice) and @canvas.ring.has_no_repeats() {
+  claim if result is some(slice) {
     (@picture()[y * @canvas.ring.diameter + x] & 0xff_ffff) == slice.color
   }
 

@@ -1,0 +1,170 @@
+part of ring
+
+spec fn Direction.spot(self) -> Spot { Spot { right: @right, up: @up } }
+
+spec fn is_top_right(spot: Spot) -> Bool { spot.right >= 0 and spot.up > 0 }
+
+spec fn is_in_quarter(direction: Direction, diameter: Int, hole: Int) -> Bool {
+  spot = direction.spot()
+  is_top_right(spot) and spot.is_pixel(diameter) and is_on_ring(spot, diameter, hole)
+}
+
+// A spot after 0 to 3 quarter turns clockwise.
+spec fn turned(spot: Spot, turns: Int) -> Spot {
+  match turns {
+    0 => spot
+    1 => Spot { right: spot.up, up: -spot.right }
+    2 => Spot { right: -spot.right, up: -spot.up }
+    else => Spot { right: -spot.up, up: spot.right }
+  }
+}
+
+spec fn stands_for(pixel: RingPixel, spot: Spot, diameter: Diameter) -> Bool {
+  opaque
+  (pixel & offset_mask) < diameter * diameter
+    and (pixel >> 24) > 0
+    and spot_of(pixel, diameter) == spot
+}
+
+// Whether each quarter of `ranked` begins with the first `done` pixels of `quarter`, turned.
+spec fn has_turns_of(
+  ranked: [RingPixel],
+  quarter: [Direction],
+  done: Int,
+  diameter: Diameter,
+) -> Bool {
+  size = quarter.size
+  ranked.size == 4 * size and done <= size and every i in 0..done {
+    stands_for(ranked[i], turned(quarter[i].spot(), 0), diameter)
+      and stands_for(ranked[size + i], turned(quarter[i].spot(), 1), diameter)
+      and stands_for(ranked[2 * size + i], turned(quarter[i].spot(), 2), diameter)
+      and stands_for(ranked[3 * size + i], turned(quarter[i].spot(), 3), diameter)
+  }
+}
+
+proof fn order_is_sortable(quarter: [Direction]) {
+  require every direction in quarter { is_top_right(direction.spot()) }
+  claim is_strict_weak_order(quarter, comes_before)
+
+  prove every a in quarter {
+    every b in quarter {
+      every c in quarter {
+        not comes_before(a, c) or comes_before(a, b) or comes_before(b, c)
+      }
+    }
+  } by {
+    order_is_transitive(a, b, c)
+  }
+}
+
+proof fn order_is_transitive(a: Direction, b: Direction, c: Direction) {
+  require is_top_right(a.spot()), is_top_right(b.spot()), is_top_right(c.spot())
+  claim not comes_before(a, c) or comes_before(a, b) or comes_before(b, c)
+
+  spec ab = a.up * b.right - a.right * b.up
+  spec bc = b.up * c.right - b.right * c.up
+  spec ac = a.up * c.right - a.right * c.up
+  prove ac * b.up == ab * c.up + bc * a.up
+  scaling_keeps_order(ab, 0, c.up)
+  scaling_keeps_order(bc, 0, a.up)
+  scaling_keeps_order(ac, 0, b.up)
+}
+
+proof fn order_has_no_ties(a: Direction, b: Direction) {
+  require is_top_right(a.spot()), is_top_right(b.spot())
+  claim comes_before(a, b) == is_earlier(a.spot(), b.spot())
+  claim a == b or comes_before(a, b) != comes_before(b, a)
+}
+
+proof fn turns_are_clockwise(a: Spot, a_turns: Int, b: Spot, b_turns: Int) {
+  require is_top_right(a), is_top_right(b), 0 <= a_turns <= b_turns < 4
+  require a_turns < b_turns or is_earlier(a, b)
+  claim is_earlier(turned(a, a_turns), turned(b, b_turns))
+}
+
+spec fn turns_at(rank: Int, size: Int) -> Int {
+  if rank < size { 0 } else if rank < 2 * size { 1 } else if rank < 3 * size { 2 } else { 3 }
+}
+
+spec fn place_in_quarter(rank: Int, size: Int) -> Int {
+  if rank < size {
+    rank
+  } else if rank < 2 * size {
+    rank - size
+  } else if rank < 3 * size {
+    rank - 2 * size
+  } else {
+    rank - 3 * size
+  }
+}
+
+proof fn comes_from_quarter(
+  ranked: [RingPixel],
+  quarter: [Direction],
+  diameter: Diameter,
+  rank: Int,
+) {
+  require has_turns_of(ranked, quarter, quarter.size, diameter), 0 <= rank < ranked.size
+
+  spec first = quarter[place_in_quarter(rank, quarter.size)]
+  claim stands_for(ranked[rank], turned(first.spot(), turns_at(rank, quarter.size)), diameter)
+}
+
+proof fn turning_stays_on_ring(
+  ranked: [RingPixel],
+  quarter: [Direction],
+  diameter: Diameter,
+  hole: Int,
+) {
+  require has_turns_of(ranked, quarter, quarter.size, diameter)
+  require every direction in quarter { is_in_quarter(direction, diameter, hole) }
+  claim are_on_ring(ranked, diameter, hole)
+
+  prove every rank, pixel in ranked {
+    (pixel & offset_mask) < diameter * diameter
+      and (pixel >> 24) > 0
+      and is_on_ring(spot_of(pixel, diameter), diameter, hole)
+  } by {
+    comes_from_quarter(ranked, quarter, diameter, rank)
+  }
+}
+
+proof fn turning_keeps_order(
+  ranked: [RingPixel],
+  quarter: [Direction],
+  diameter: Diameter,
+  hole: Int,
+) {
+  require has_turns_of(ranked, quarter, quarter.size, diameter)
+  require every direction in quarter { is_in_quarter(direction, diameter, hole) }
+  require every j in 0..quarter.size {
+    every i in 0..j { is_earlier(quarter[i].spot(), quarter[j].spot()) }
+  }
+
+  claim are_clockwise(ranked, diameter)
+
+  spec size = quarter.size
+  prove every j in 0..ranked.size {
+    every i in 0..j {
+      is_earlier(spot_of(ranked[i], diameter), spot_of(ranked[j], diameter))
+    }
+  } by {
+    comes_from_quarter(ranked, quarter, diameter, i)
+    comes_from_quarter(ranked, quarter, diameter, j)
+    turns_are_clockwise(
+      quarter[place_in_quarter(i, size)].spot(),
+      turns_at(i, size),
+      quarter[place_in_quarter(j, size)].spot(),
+      turns_at(j, size),
+    )
+  }
+}
+
+proof fn clockwise_pixels_differ(ranked: [RingPixel], diameter: Diameter) {
+  require are_clockwise(ranked, diameter)
+  claim are_distinct(ranked)
+}
+
+proof fn squares_keep_order(a: Int, b: Int) {
+  claim if a >= 0 and b >= 0 { (a < b) == (a * a < b * b) and (b < a) == (b * b < a * a) }
+}
