@@ -29,6 +29,8 @@ pub type Ring {
   claim are_on_ring(@ranked, @diameter, @diameter - 2 * @thickness)
   claim are_clockwise(@ranked, @diameter)
   claim are_distinct(@ranked)
+  claim miss_nothing(@ranked, @diameter, @diameter - 2 * @thickness)
+  claim are_one_quarter_turned(@ranked, @diameter)
 
 // Whether each pixel is in the picture, is between the rims, and isn't wholly transparent.
 spec fn are_on_ring(pixels: [RingPixel], diameter: Diameter, hole: Int) -> Bool {
@@ -51,6 +53,16 @@ spec fn are_clockwise(pixels: [RingPixel], diameter: Diameter) -> Bool {
 spec fn are_distinct(pixels: [RingPixel]) -> Bool {
   every j in 0..pixels.size {
     every i in 0..j { (pixels[i] & offset_mask) != (pixels[j] & offset_mask) }
+  }
+}
+
+// Whether every pixel that's between the rims is one of these.
+spec fn miss_nothing(pixels: [RingPixel], diameter: Diameter, hole: Int) -> Bool {
+  opaque
+  every offset in 0..diameter * diameter {
+    if is_on_ring(spot_at(offset, diameter), diameter, hole) {
+      any pixel in pixels { (pixel & offset_mask) == offset }
+    }
   }
 }
 
@@ -108,30 +120,76 @@ internal spec fn Ring.color_in(self, picture: [u32], rank: Int) -> Int {
   }
 }
 
+// Whether the pixel in column x and row y is in the picture and between the rims.
+internal spec fn Ring.has_pixel(self, x: Int, y: Int) -> Bool {
+  0 <= x < @diameter
+    and 0 <= y < @diameter
+    and is_on_ring(spot_at(y * @diameter + x, @diameter), @diameter, @diameter - 2 * @thickness)
+}
+
 // Returns the rank of the pixel in column x and row y, or none if it isn't one of the ring's.
 internal fn Ring.rank_at(self, x: Int, y: Int) -> Size? {
   claim if result is some(rank) { rank < @pixel_count() and @offset(rank) == y * @diameter + x }
+  claim (result is not none) == @has_pixel(x, y)
 
   if not (0 <= x < @diameter and 0 <= y < @diameter) { return none }
 
   offset = y * @diameter + x
-  quarter = @ranked[..@ranked.size / 4]
-  var direction = direction_to(offset, @diameter)
+  prove offset < @diameter * @diameter
+  rank = likely_rank(@ranked, direction_to(offset, @diameter), @diameter)
+  found = try @ranked.get(rank)
+  if (found & offset_mask) == offset { rank } else { none }
+}
+
+// Returns the rank that a pixel has if it's on the ring. It turns the pixel back to the top right
+// quarter, and searches that.
+fn likely_rank(ranked: [RingPixel], toward: Direction, diameter: Diameter) -> Size {
+  proved require toward.spot().is_pixel(diameter)
+  proved require every pixel in ranked { (pixel & offset_mask) < diameter * diameter }
+  proved require are_clockwise(ranked, diameter), are_one_quarter_turned(ranked, diameter)
+  claim every rank, pixel in ranked {
+    if spot_of(pixel, diameter) == toward.spot() { result == rank }
+  }
+
+  quarter = ranked[..ranked.size / 4]
+  var direction = toward
   for turns in 0..4 {
     if direction.right >= 0 and direction.up > 0 {
-      earlier = quarter.partition_point(pixel => {
-        comes_before(direction_to(pixel & offset_mask, @diameter), direction)
-      })
-
-      rank = turns * quarter.size + earlier
-      found = try @ranked.get(rank)
-      return if (found & offset_mask) == offset { rank } else { none }
+      return turns * quarter.size + count_earlier(quarter, direction, diameter)
     }
 
     direction = Direction { right: -direction.up, up: direction.right }
   }
 
-  none  // Only the very center is in no quarter, and that's in the hole.
+  ranked.size  // Only the very center is in no quarter, and that's in the hole.
+}
+
+fn count_earlier(quarter: [RingPixel], direction: Direction, diameter: Diameter) -> Size {
+  proved require is_top_right(direction.spot()), are_clockwise(quarter, diameter)
+  proved require every pixel in quarter {
+    (pixel & offset_mask) < diameter * diameter and is_top_right(spot_of(pixel, diameter))
+  }
+
+  claim result <= quarter.size
+  claim every rank, pixel in quarter {
+    if spot_of(pixel, diameter) == direction.spot() { result == rank }
+  }
+
+  prove every pixel in quarter {
+    comes_before(direction_to(pixel & offset_mask, diameter), direction)
+      == is_earlier(spot_of(pixel, diameter), direction.spot())
+  } by {
+    order_has_no_ties(direction_to(pixel & offset_mask, diameter), direction)
+  }
+
+  prove every pixel in quarter {
+    not (is_earlier(spot_of(pixel, diameter), direction.spot())
+      and is_earlier(direction.spot(), spot_of(pixel, diameter)))
+  }
+
+  quarter.partition_point(pixel => {
+    comes_before(direction_to(pixel & offset_mask, diameter), direction)
+  })
 }
 
 // Only the top right quarter is sorted. The other three are the same pixels, turned.
@@ -140,11 +198,15 @@ fn rank_pixels(diameter: Diameter, hole: Int) -> List<RingPixel> {
   claim are_on_ring(result, diameter, hole)
   claim are_clockwise(result, diameter)
   claim are_distinct(result)
+  claim miss_nothing(result, diameter, hole)
+  claim are_one_quarter_turned(result, diameter)
 
   quarter = sorted_quarter(diameter, hole)
   ranked = all_four_quarters(quarter, diameter, hole)
   proof turning_stays_on_ring(ranked, quarter, diameter, hole)
   proof turning_keeps_order(ranked, quarter, diameter, hole)
+  proof turning_misses_nothing(ranked, quarter, diameter, hole)
+  proof turning_makes_quarters(ranked, quarter, diameter, hole)
   proof clockwise_pixels_differ(ranked, diameter)
   ranked
 }
@@ -153,6 +215,7 @@ fn sorted_quarter(diameter: Diameter, hole: Int) -> List<Direction> {
   proved require 0 < hole < diameter
   claim result.size <= diameter * diameter
   claim every direction in result { is_in_quarter(direction, diameter, hole) }
+  claim has_whole_quarter(result, diameter, hole)
   claim every j in 0..result.size {
     every i in 0..j { is_earlier(result[i].spot(), result[j].spot()) }
   }
@@ -198,6 +261,7 @@ fn top_right_quarter(diameter: Diameter, hole: Int) -> List<Direction> {
   proved require 0 < hole < diameter
   claim result.size <= diameter * diameter
   claim every direction in result { is_in_quarter(direction, diameter, hole) }
+  claim has_whole_quarter(result, diameter, hole)
   claim result.all_distinct(direction => direction)
 
   var quarter = List<Direction>()
@@ -208,6 +272,12 @@ fn top_right_quarter(diameter: Diameter, hole: Int) -> List<Direction> {
       is_in_quarter(listed, diameter, hole) and listed.up <= diameter - 1 - 2 * y
     }
 
+    invariant every wanted: Direction {
+      if is_in_quarter(wanted, diameter, hole) and wanted.up <= diameter - 1 - 2 * y {
+        quarter.has(wanted)
+      }
+    }
+
     up = diameter - 1 - 2 * y
     (start, end) = columns_in_row(up, diameter, hole)
     for x in start..end {
@@ -216,6 +286,13 @@ fn top_right_quarter(diameter: Diameter, hole: Int) -> List<Direction> {
       invariant every listed in quarter {
         is_in_quarter(listed, diameter, hole)
           and (listed.up < up or (listed.up == up and listed.right < 2 * x + 1 - diameter))
+      }
+
+      invariant every wanted: Direction {
+        if is_in_quarter(wanted, diameter, hole)
+            and (wanted.up < up or (wanted.up == up and wanted.right < 2 * x + 1 - diameter)) {
+          quarter.has(wanted)
+        }
       }
 
       quarter.push(Direction { right: i16(2 * x + 1 - diameter), up: i16(up) })
@@ -274,6 +351,10 @@ fn coverage(direction: Direction, diameter: Diameter, hole: Int) -> u8 {
 }
 
 fn direction_to(offset: Int, diameter: Diameter) -> Direction {
+  proved require 0 <= offset < diameter * diameter
+  claim result.spot() == spot_at(offset, diameter) and result.spot().is_pixel(diameter)
+
+  proof quotient_bound(offset, diameter, diameter)
   Direction {
     right: i16(2 * (offset % diameter) + 1 - diameter),
     up: i16(diameter - 1 - 2 * (offset / diameter)),

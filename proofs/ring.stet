@@ -9,6 +9,12 @@ spec fn is_in_quarter(direction: Direction, diameter: Int, hole: Int) -> Bool {
   is_top_right(spot) and spot.is_pixel(diameter) and is_on_ring(spot, diameter, hole)
 }
 
+spec fn has_whole_quarter(quarter: [Direction], diameter: Int, hole: Int) -> Bool {
+  every wanted: Direction {
+    if is_in_quarter(wanted, diameter, hole) { quarter.has(wanted) }
+  }
+}
+
 // A spot after 0 to 3 quarter turns clockwise.
 spec fn turned(spot: Spot, turns: Int) -> Spot {
   match turns {
@@ -39,6 +45,19 @@ spec fn has_turns_of(
       and stands_for(ranked[size + i], turned(quarter[i].spot(), 1), diameter)
       and stands_for(ranked[2 * size + i], turned(quarter[i].spot(), 2), diameter)
       and stands_for(ranked[3 * size + i], turned(quarter[i].spot(), 3), diameter)
+  }
+}
+
+// Whether the first quarter of the list is the top right one, and the others are it, turned.
+spec fn are_one_quarter_turned(ranked: [RingPixel], diameter: Diameter) -> Bool {
+  opaque
+  size = ranked.size / 4
+  ranked.size == 4 * size and every i in 0..size {
+    first = spot_of(ranked[i], diameter)
+    is_top_right(first)
+      and spot_of(ranked[size + i], diameter) == turned(first, 1)
+      and spot_of(ranked[2 * size + i], diameter) == turned(first, 2)
+      and spot_of(ranked[3 * size + i], diameter) == turned(first, 3)
   }
 }
 
@@ -167,4 +186,88 @@ proof fn clockwise_pixels_differ(ranked: [RingPixel], diameter: Diameter) {
 
 proof fn squares_keep_order(a: Int, b: Int) {
   claim if a >= 0 and b >= 0 { (a < b) == (a * a < b * b) and (b < a) == (b * b < a * a) }
+}
+
+proof fn turning_makes_quarters(
+  ranked: [RingPixel],
+  quarter: [Direction],
+  diameter: Diameter,
+  hole: Int,
+) {
+  require has_turns_of(ranked, quarter, quarter.size, diameter)
+  require every direction in quarter { is_in_quarter(direction, diameter, hole) }
+  claim are_one_quarter_turned(ranked, diameter)
+}
+
+proof fn turning_misses_nothing(
+  ranked: [RingPixel],
+  quarter: [Direction],
+  diameter: Diameter,
+  hole: Int,
+) {
+  require has_turns_of(ranked, quarter, quarter.size, diameter),
+    has_whole_quarter(quarter, diameter, hole)
+  claim miss_nothing(ranked, diameter, hole)
+
+  prove every offset in 0..diameter * diameter {
+    if is_on_ring(spot_at(offset, diameter), diameter, hole) {
+      any pixel in ranked { (pixel & offset_mask) == offset }
+    }
+  } by {
+    turning_reaches(ranked, quarter, diameter, hole, offset)
+  }
+}
+
+// How many turns take the top right quarter to this spot's.
+spec fn turns_to(spot: Spot) -> Int {
+  if is_top_right(spot) {
+    0
+  } else if is_top_right(turned(spot, 3)) {
+    1
+  } else if is_top_right(turned(spot, 2)) {
+    2
+  } else {
+    3
+  }
+}
+
+proof fn turning_reaches(
+  ranked: [RingPixel],
+  quarter: [Direction],
+  diameter: Diameter,
+  hole: Int,
+  offset: Int,
+) {
+  require has_turns_of(ranked, quarter, quarter.size, diameter),
+    has_whole_quarter(quarter, diameter, hole)
+  require 0 <= offset < diameter * diameter, is_on_ring(spot_at(offset, diameter), diameter, hole)
+  claim any pixel in ranked { (pixel & offset_mask) == offset }
+
+  spec spot = spot_at(offset, diameter)
+  spec turns = turns_to(spot)
+  spec back = turned(spot, (4 - turns) % 4)
+  quotient_bound(offset, diameter, diameter)
+  prove spot.is_pixel(diameter)
+  prove spot.right != 0 or spot.up != 0
+  prove is_top_right(back) and back.is_pixel(diameter) and turned(back, turns) == spot
+  prove is_on_ring(back, diameter, hole)
+  spec first = Direction { right: i16(back.right), up: i16(back.up) }
+  prove is_in_quarter(first, diameter, hole)
+  prove quarter.has(first)
+  if quarter.find(first) is some(i) {
+    spec rank = match turns {
+      0 => i
+      1 => quarter.size + i
+      2 => 2 * quarter.size + i
+      else => 3 * quarter.size + i
+    }
+
+    prove stands_for(ranked[rank], spot, diameter)
+    spots_differ(ranked[rank] & offset_mask, offset, diameter)
+  }
+}
+
+proof fn spots_differ(a: Int, b: Int, diameter: Diameter) {
+  require a >= 0, b >= 0
+  claim a == b or spot_at(a, diameter) != spot_at(b, diameter)
 }
