@@ -1,7 +1,7 @@
 // A picture of a ring that's cut into colored wedges. Painting and taps both go by one list of
 // edges, and the edges can't be moved without repainting, so the two can't disagree.
 
-import ./layout { covers }
+import ./layout { covers, owner_of }
 import ./ring { Color, Ring }
 
 // Wedge w has the color `colors[w]`, and owns the ranks from `edges[w]` up to `edges[w + 1]`.
@@ -12,9 +12,23 @@ pub type Canvas {
   pub readonly picture: List<u32>,
 }
   claim @edges.size == @colors.size + 1 and covers(@edges, @ring.pixel_count())
-  claim every wedge, color in @colors {
-    every rank in @edges[wedge]..@edges[wedge + 1] { @ring.color_in(@picture, rank) == color }
+  claim @picture.size == @ring.diameter * @ring.diameter
+
+  // Each of the ring's pixels has its owner's color, and the rest of the picture is clear.
+  claim every offset, pixel in @picture {
+    pixel
+      == if @ring.rank_of(offset) is some(rank) {
+        @ring.tinted(rank, @colors[owner_of(@edges, rank)])
+      } else {
+        0
+      }
   }
+
+// The wedge that's painted in column x and row y, or none if that's off the ring.
+pub spec fn Canvas.painter(self, x: Int, y: Int) -> Int? {
+  if not (0 <= x < @ring.diameter and 0 <= y < @ring.diameter) { return none }
+  owner_of(@edges, try @ring.rank_of(y * @ring.diameter + x))
+}
 
 // The last wedge starts with the whole ring.
 pub fn Canvas.new(take ring: Ring, take colors: List<Color>) -> Canvas {
@@ -35,12 +49,14 @@ pub fn Canvas.move_edges(edit self, edges: [Int]) -> Int {
 
   var repainted = 0
   for wedge, color in @colors {
-    invariant every done in 0..wedge {
-      every rank in edges[done]..edges[done + 1] { @ring.color_in(@picture, rank) == @colors[done] }
-    }
-
-    invariant every rank in edges[wedge]..@ring.pixel_count() {
-      @ring.color_in(@picture, rank) == @ring.color_in(old @picture, rank)
+    invariant @picture.size == @ring.diameter * @ring.diameter
+    invariant every offset, pixel in @picture {
+      pixel
+        == if @ring.rank_of(offset) is some(rank) and rank < edges[wedge] {
+          @ring.tinted(rank, @colors[owner_of(edges, rank)])
+        } else {
+          (old @picture)[offset]
+        }
     }
 
     [behind, ahead] = gains(wedge, @edges, edges)
@@ -55,6 +71,7 @@ pub fn Canvas.move_edges(edit self, edges: [Int]) -> Int {
 
 // Returns the wedge that owns the pixel in column x and row y, or none if it's off the ring.
 pub fn Canvas.wedge_at(self, x: Int, y: Int) -> Int? {
+  claim result == @painter(x, y) and (result is not none) == @ring.has_pixel(x, y)
   claim if result is some(wedge) {
     (@picture[y * @ring.diameter + x] & 0xff_ffff) == @colors[wedge]
   }

@@ -10,6 +10,17 @@ pub spec fn covers(edges: [Int], pixels: Int) -> Bool {
     }
 }
 
+// The wedge that owns a rank.
+pub spec fn owner_of(edges: [Int], rank: Int) -> Int {
+  opaque
+
+  claim if edges.size > 0 and edges[0] <= rank < edges[edges.size - 1] {
+    0 <= result < edges.size - 1 and edges[result] <= rank < edges[result + 1]
+  }
+
+  (edges.find_where(edge => edge > rank) else edges.size) - 1
+}
+
 // Lays wedges of these sizes end to end, and adds a last one for any pixels that are left.
 pub fn edges_of(sizes: [Int], pixels: Int) -> List<Int> {
   proved require sizes.all(size => size >= 0), sizes.sum() <= pixels

@@ -101,23 +101,53 @@ internal fn Ring.offset(self, rank: Int) -> Int { @ranked[rank] & offset_mask }
 // Paints the ranks from `start` up to `end`, and no other pixels.
 internal fn Ring.fill(self, start: Int, end: Int, color: Color, edit picture: [u32]) {
   require 0 <= start <= end <= @pixel_count()
-  claim every rank in 0..@pixel_count() {
-    @color_in(picture, rank)
-      == if start <= rank < end { color } else { @color_in(old picture, rank) }
+  proved require picture.size == @diameter * @diameter
+  claim every offset, pixel in picture {
+    pixel
+      == if @rank_of(offset) is some(rank) and start <= rank < end {
+        @tinted(rank, color)
+      } else {
+        (old picture)[offset]
+      }
   }
 
-  for pixel in @ranked[start..end] {
+  for done, pixel in @ranked[start..end] {
+    invariant every offset in 0..picture.size {
+      picture[offset]
+        == if @rank_of(offset) is some(rank) and start <= rank < start + done {
+          @tinted(rank, color)
+        } else {
+          (old picture)[offset]
+        }
+    }
+
     picture[pixel & offset_mask] = (pixel & ~offset_mask) | color
   }
 }
 
-// The color that a picture has at the pixel of this rank, or -1 if it has no such pixel.
-internal spec fn Ring.color_in(self, picture: [u32], rank: Int) -> Int {
-  if 0 <= rank < @pixel_count() and @offset(rank) < picture.size {
-    Int(picture[@offset(rank)] & 0xff_ffff)
-  } else {
-    -1
+// The rank of the pixel at this offset in the picture, or none if it's off the ring.
+internal spec fn Ring.rank_of(self, offset: Int) -> Int? {
+  opaque
+
+  claim if result is some(rank) {
+    0 <= rank < @ranked.size and (@ranked[rank] & offset_mask) == offset
   }
+
+  claim every rank, pixel in @ranked {
+    if (pixel & offset_mask) == offset { result == rank }
+  }
+
+  @ranked.find_where(pixel => (pixel & offset_mask) == offset)
+}
+
+// What the picture holds when the pixel of this rank has this color.
+internal spec fn Ring.tinted(self, rank: Int, color: Color) -> u32 {
+  opaque
+
+  require 0 <= rank < @ranked.size
+  claim (result & 0xff_ffff) == color and (result >> 24) > 0
+
+  (@ranked[rank] & 0xff00_0000) | color
 }
 
 // Whether the pixel in column x and row y is in the picture and between the rims.
@@ -131,6 +161,7 @@ internal spec fn Ring.has_pixel(self, x: Int, y: Int) -> Bool {
 internal fn Ring.rank_at(self, x: Int, y: Int) -> Size? {
   claim if result is some(rank) { rank < @pixel_count() and @offset(rank) == y * @diameter + x }
   claim (result is not none) == @has_pixel(x, y)
+  claim if 0 <= x < @diameter and 0 <= y < @diameter { result == @rank_of(y * @diameter + x) }
 
   if not (0 <= x < @diameter and 0 <= y < @diameter) { return none }
 

@@ -195,12 +195,24 @@ pub fn Chart.slices(self) -> List<Slice> {
 
 // Returns the slice that's painted in column x and row y of the picture, if there is one.
 pub fn Chart.slice_at(self, x: Int, y: Int) -> Slice? {
+  // Every pixel of a slice answers, and nothing else does.
+  claim (result is not none) == (@canvas.painter(x, y) is some(wedge) and wedge <= @categories.size)
+
+  // It names the wedge that's painted there, even if another has the same color.
+  claim if result is some(slice) { @canvas.painter(x, y) == @wedge_of(slice) }
   claim if result is some(slice) {
     (@picture()[y * @canvas.ring.diameter + x] & 0xff_ffff) == slice.color
   }
 
   wedge = try @canvas.wedge_at(x, y)
   if wedge < @shares.sizes.size { @slice(wedge) } else { none }
+}
+
+spec fn Chart.wedge_of(self, slice: Slice) -> Int {
+  match slice.owner {
+    :category(index) => index
+    :remainder(_) => @categories.size
+  }
 }
 
 fn Chart.slice(self, wedge: Int) -> Slice {
