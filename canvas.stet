@@ -1,8 +1,10 @@
 // A picture of a ring that's cut into colored wedges. Painting and taps both go by one list of
 // edges, and the edges can't be moved without repainting, so the two can't disagree.
 
-import ./layout { covers, owner_of }
+import ./layout { changes_owner, count_changes, covers, owner_of }
 import ./ring { Color, Ring }
+
+part proofs/canvas
 
 // Wedge w has the color `colors[w]`, and owns the ranks from `edges[w]` up to `edges[w + 1]`.
 pub type Canvas {
@@ -45,10 +47,17 @@ pub fn Canvas.new(take ring: Ring, take colors: List<Color>) -> Canvas {
 // Repaints each pixel that changes owner, once, and returns how many there were.
 pub fn Canvas.move_edges(edit self, edges: [Int]) -> Int {
   proved require edges.size == @edges.size, covers(edges, @ring.pixel_count())
-  claim @edges == edges
+  claim @edges == edges and identical(@ring, old @ring) and @colors == old @colors
+  claim result == count_changes(old @edges, edges, @ring.pixel_count())
+
+  // The picture's contents wouldn't show a pixel that's painted again in the same color.
+  claim before Ring.fill(_, start, end, _, _) {
+    every rank in start..end { changes_owner(old @edges, edges, rank) }
+  }
 
   var repainted = 0
   for wedge, color in @colors {
+    invariant repainted == count_changes(@edges, edges, edges[wedge])
     invariant @picture.size == @ring.diameter * @ring.diameter
     invariant every offset, pixel in @picture {
       pixel
@@ -60,6 +69,7 @@ pub fn Canvas.move_edges(edit self, edges: [Int]) -> Int {
     }
 
     [behind, ahead] = gains(wedge, @edges, edges)
+    proof gains_are_the_changes(wedge, @edges, edges, @ring.pixel_count())
     @ring.fill(behind.start, behind.end, color, edit @picture)
     @ring.fill(ahead.start, ahead.end, color, edit @picture)
     repainted += (behind.end - behind.start) + (ahead.end - ahead.start)
@@ -100,6 +110,10 @@ type Run { start: Int, end: Int }
 // The ranks that a wedge owns after a move but didn't before it. There's a run on each side of
 // where it was, and either may be empty.
 fn gains(wedge: Int, before: [Int], after: [Int]) -> [Run; 2] {
+  proved require 0 <= wedge < after.size - 1,
+    before.size == after.size,
+    after[wedge] <= after[wedge + 1]
+
   (start, end) = (after[wedge], after[wedge + 1])
   [
     Run { start, end: before[wedge].clamp(start, end) },

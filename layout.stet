@@ -21,6 +21,15 @@ pub spec fn owner_of(edges: [Int], rank: Int) -> Int {
   (edges.find_where(edge => edge > rank) else edges.size) - 1
 }
 
+pub spec fn changes_owner(before: [Int], after: [Int], rank: Int) -> Bool {
+  owner_of(before, rank) != owner_of(after, rank)
+}
+
+// How many of the first `pixels` ranks change owner when the edges move.
+pub spec fn count_changes(before: [Int], after: [Int], pixels: Int) -> Int {
+  range_list(0, pixels).count(rank => changes_owner(before, after, rank))
+}
+
 // Lays wedges of these sizes end to end, and adds a last one for any pixels that are left.
 pub fn edges_of(sizes: [Int], pixels: Int) -> List<Int> {
   proved require sizes.all(size => size >= 0), sizes.sum() <= pixels

@@ -7,7 +7,7 @@
 pub module
 
 import ./canvas { Canvas }
-import ./layout { between, covers, ease, edges_of, finished, width }
+import ./layout { between, count_changes, covers, ease, edges_of, finished, width }
 import ./ring as rings
 import ./shares as sharing { Shares, share_out }
 
@@ -139,6 +139,17 @@ pub fn Chart.animate_to(edit self, amounts: [Int], duration: Duration = 400ms) f
 pub fn Chart.advance(edit self, elapsed: Duration) -> Int {
   require elapsed >= 0s
   claim @shares == old @shares
+  claim result == count_changes(old @canvas.edges, @canvas.edges, @pixel_count())
+
+  // One move paints the frame, and a move paints only the pixels that change owner.
+  claim Canvas.move_edges.calls.size <= 1
+
+  // It ends exactly when its time is up.
+  claim if old @animation is some(running) and running.elapsed + elapsed < running.duration {
+    @animation == Animation { ..running, elapsed: running.elapsed + elapsed }
+  } else {
+    @animation is none
+  }
 
   edit animation = @animation else return 0
   animation.elapsed += elapsed

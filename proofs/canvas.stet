@@ -1,0 +1,38 @@
+part of canvas
+
+// Of the ranks that a wedge owns after a move, its gains are exactly those that changed owner.
+proof fn gains_are_the_changes(wedge: Int, before: [Int], after: [Int], pixels: Int) {
+  require covers(before, pixels),
+    covers(after, pixels),
+    before.size == after.size,
+    0 <= wedge < after.size - 1
+
+  spec behind = gains(wedge, before, after)[0]
+  spec ahead = gains(wedge, before, after)[1]
+  claim every rank in after[wedge]..after[wedge + 1] {
+    changes_owner(before, after, rank) == (rank < behind.end or rank >= ahead.start)
+  }
+
+  claim count_changes(before, after, after[wedge + 1])
+    == count_changes(before, after, after[wedge])
+      + (behind.end - behind.start)
+      + (ahead.end - ahead.start)
+
+  prove every rank in after[wedge]..after[wedge + 1] {
+    changes_owner(before, after, rank) == (rank < behind.end or rank >= ahead.start)
+  }
+
+  count_run(before, after, behind.start, behind.end, true)
+  count_run(before, after, behind.end, ahead.start, false)
+  count_run(before, after, ahead.start, ahead.end, true)
+}
+
+proof fn count_run(before: [Int], after: [Int], start: Int, end: Int, changes: Bool) {
+  require 0 <= start <= end,
+    every rank in start..end { changes_owner(before, after, rank) == changes }
+  decreases end - start
+  claim count_changes(before, after, end)
+    == count_changes(before, after, start) + if changes { end - start } else { 0 }
+
+  if start < end { count_run(before, after, start, end - 1, changes) }
+}
