@@ -26,6 +26,7 @@ pub type Ring {
   ranked: List<RingPixel>,
 }
   claim 1 <= @thickness and 2 * @thickness < @diameter
+  claim 0 < @ranked.size <= @diameter * @diameter
   claim are_on_ring(@ranked, @diameter, @diameter - 2 * @thickness)
   claim are_clockwise(@ranked, @diameter)
   claim are_distinct(@ranked)
@@ -226,6 +227,7 @@ fn count_earlier(quarter: [RingPixel], direction: Direction, diameter: Diameter)
 // Only the top right quarter is sorted. The other three are the same pixels, turned.
 fn rank_pixels(diameter: Diameter, hole: Int) -> List<RingPixel> {
   proved require 0 < hole < diameter
+  claim 0 < result.size <= diameter * diameter
   claim are_on_ring(result, diameter, hole)
   claim are_clockwise(result, diameter)
   claim are_distinct(result)
@@ -239,6 +241,8 @@ fn rank_pixels(diameter: Diameter, hole: Int) -> List<RingPixel> {
   proof turning_misses_nothing(ranked, quarter, diameter, hole)
   proof turning_makes_quarters(ranked, quarter, diameter, hole)
   proof clockwise_pixels_differ(ranked, diameter)
+  proof ring_has_a_top(ranked, diameter, hole)
+  proof pigeonhole_in_range(ranked, pixel => Int(pixel & offset_mask), 0, diameter * diameter)
   ranked
 }
 

@@ -51,6 +51,8 @@ pub type Chart {
   // The edges at the last flush. They start as zeros, so that every pixel counts as changed.
   flushed_edges: List<Int>,
 }
+  claim @amounts.size == @categories.size
+  claim @shares == share_out(@amounts, @canvas.ring.pixel_count(), @visible_minimum)
   claim @shares.sizes.size == @categories.size + 1 and @canvas.colors.size == @categories.size + 2
   claim every wedge, category in @categories { @canvas.colors[wedge] == category.color }
   claim @canvas.colors[@categories.size] == @remainder.color
@@ -64,6 +66,20 @@ pub type Chart {
   } else {
     has_sizes(@canvas.edges, @shares.sizes)
   }
+
+  // Only `show` and `animate_to` change the amounts, and nothing changes what it was made with.
+  claim every method except [show, animate_to] { @amounts == old @amounts }
+  claim every method { is_made_alike(self, old self) }
+
+spec fn is_made_alike(a: Chart, b: Chart) -> Bool {
+  identical(a.canvas.ring, b.canvas.ring)
+    and a.categories == b.categories
+    and a.remainder == b.remainder
+    and a.visible_minimum == b.visible_minimum
+    and a.empty_color() == b.empty_color()
+}
+
+spec fn Chart.empty_color(self) -> Color { @canvas.colors[@categories.size + 1] }
 
 spec fn has_sizes(edges: [Int], sizes: [Int]) -> Bool {
   edges.size == sizes.size + 2 and every wedge, size in sizes { width(edges, wedge) == size }
@@ -79,15 +95,22 @@ pub fn Chart.new(
   take categories: List<Category>,
   options: Options = Options {},
 ) -> Chart {
+  claim identical(result.canvas.ring, ring) and result.categories == categories
+  claim result.remainder == options.remainder and result.empty_color() == options.empty_color
+  claim result.visible_minimum == (options.visible_minimum else (2 * ring.thickness))
+  claim result.amounts.all(amount => amount == 0) and not result.is_animating()
+
   colors =
     categories.map(category => category.color) + [options.remainder.color, options.empty_color]
-  zeros = List.filled(categories.size + 1, 0)
+  amounts = List.filled(categories.size, 0)
+  visible_minimum = options.visible_minimum else (2 * ring.thickness)
+  shares = share_out(amounts, ring.pixel_count(), visible_minimum) catch _ { never }
   Chart {
-    amounts: List.filled(categories.size, 0),
     categories,
     remainder: options.remainder,
-    visible_minimum: options.visible_minimum else (2 * ring.thickness),
-    shares: Shares { amounts: zeros, sizes: zeros },
+    visible_minimum,
+    amounts,
+    shares,
     flushed_edges: List.filled(colors.size + 1, 0),
     canvas: Canvas.new(ring, colors),
   }
@@ -98,6 +121,7 @@ pub fn Chart.new(
 pub fn Chart.show(edit self, amounts: [Int]) fails BadAmounts {
   require amounts.size == @category_count()
   claim succeeds == (amounts.all(amount => amount >= 0) and amounts.sum() <= Int.max_value())
+  claim if succeeds { @amounts == amounts and not @is_animating() }
   claim if succeeds {
     has_sizes(@canvas.edges, share_out(amounts, @pixel_count(), @visible_minimum).sizes)
   } else {
@@ -114,7 +138,7 @@ pub fn Chart.animate_to(edit self, amounts: [Int], duration: Duration = 400ms) f
   require amounts.size == @category_count(), duration >= 0s
   claim succeeds == (amounts.all(amount => amount >= 0) and amounts.sum() <= Int.max_value())
   claim if succeeds {
-    @shares == share_out(amounts, @pixel_count(), @visible_minimum)
+    @amounts == amounts and @shares == share_out(amounts, @pixel_count(), @visible_minimum)
   }
 
   claim if fails { identical(self, old self) }

@@ -271,3 +271,12 @@ proof fn spots_differ(a: Int, b: Int, diameter: Diameter) {
   require a >= 0, b >= 0
   claim a == b or spot_at(a, diameter) != spot_at(b, diameter)
 }
+
+proof fn ring_has_a_top(ranked: [RingPixel], diameter: Diameter, hole: Int) {
+  require 0 < hole < diameter, miss_nothing(ranked, diameter, hole)
+  claim ranked.size > 0
+
+  index_splits(0, diameter / 2, diameter)
+  squares_keep_order(hole - 1, diameter - 1)
+  prove is_on_ring(spot_at(diameter / 2, diameter), diameter, hole)
+}
