@@ -92,16 +92,24 @@ pub fn Canvas.wedge_at(self, x: Int, y: Int) -> Int? {
 
 // Calls `put(x, y, pixel)` for each pixel that had another owner, or none, under the earlier edges.
 pub fn Canvas.each_change_since<E>(self, earlier: [Int], put: fn(Int, Int, u32) fails E) fails E {
-  require earlier.size == @edges.size
+  proved require earlier.size == @edges.size
 
   for wedge in 0..@colors.size {
     for run in gains(wedge, earlier, @edges) {
       for rank in run.start..run.end {
-        offset = @ring.offset(rank)
-        put(offset % @ring.diameter, offset / @ring.diameter, @picture[offset])
+        (x, y, pixel) = @pixel_of(rank)
+        put(x, y, pixel)
       }
     }
   }
+}
+
+// Returns a rank's column and row, and what's painted there.
+fn Canvas.pixel_of(self, rank: Int) -> (Int, Int, u32) {
+  proved require 0 <= rank < @ring.pixel_count()
+
+  offset = @ring.offset(rank)
+  (offset % @ring.diameter, offset / @ring.diameter, @picture[offset])
 }
 
 // The ranks from `start` up to `end`.

@@ -1,5 +1,9 @@
 // Where wedges begin and end. Wedge w owns the ranks from `edges[w]` up to `edges[w + 1]`.
 
+import ./ring { max_diameter }
+
+const max_pixels = max_diameter * max_diameter
+
 // Whether the wedges cover the ring, with no gap and no overlap.
 pub spec fn covers(edges: [Int], pixels: Int) -> Bool {
   edges.size >= 2
@@ -57,6 +61,7 @@ pub type Progress = Int where 0 <= it <= finished
 // Returns the edges partway through a move from one layout to another.
 pub fn between(from: [Int], to: [Int], progress: Progress) -> List<Int> {
   require from.size == to.size
+  proved require from.all(edge => 0 <= edge <= max_pixels), to.all(edge => 0 <= edge <= max_pixels)
   claim result.size == from.size
   claim if progress == 0 { result == from }
   claim if progress == finished { result == to }

@@ -97,7 +97,11 @@ pub fn Ring.new(diameter: Int, thickness: Int) -> Ring fails BadShape {
 pub fn Ring.pixel_count(self) -> Size { @ranked.size }
 
 // Where the pixel of this rank is in the picture, counting row by row.
-internal fn Ring.offset(self, rank: Int) -> Int { @ranked[rank] & offset_mask }
+internal fn Ring.offset(self, rank: Int) -> Int {
+  proved require 0 <= rank < @pixel_count()
+
+  @ranked[rank] & offset_mask
+}
 
 // Paints the ranks from `start` up to `end`, and no other pixels.
 internal fn Ring.fill(self, start: Int, end: Int, color: Color, edit picture: [u32]) {
@@ -411,4 +415,4 @@ fn Direction.offset(self, diameter: Diameter) -> Int {
   (diameter - 1 - @up) / 2 * diameter + (diameter - 1 + @right) / 2
 }
 
-fn squared(n: Int) -> Int { n * n }
+inline fn squared(n: Int) -> Int { n * n }

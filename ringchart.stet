@@ -6,6 +6,10 @@
 
 pub module
 
+// A panic would end the app that draws the ring.
+must not panic
+must terminate
+
 import ./canvas { Canvas }
 import ./layout { between, count_changes, covers, ease, edges_of, finished, width }
 import ./ring as rings
@@ -51,9 +55,9 @@ pub type Chart {
   // The edges at the last flush. They start as zeros, so that every pixel counts as changed.
   flushed_edges: List<Int>,
 }
-  claim @amounts.size == @categories.size
-  claim @shares == share_out(@amounts, @canvas.ring.pixel_count(), @visible_minimum)
+  claim @amounts.size == @categories.size and @flushed_edges.size == @canvas.edges.size
   claim @shares.sizes.size == @categories.size + 1 and @canvas.colors.size == @categories.size + 2
+  claim @shares == share_out(@amounts, @canvas.ring.pixel_count(), @visible_minimum)
   claim every wedge, category in @categories { @canvas.colors[wedge] == category.color }
   claim @canvas.colors[@categories.size] == @remainder.color
 
@@ -87,6 +91,7 @@ spec fn has_sizes(edges: [Int], sizes: [Int]) -> Bool {
 
 // A move from one list of edges to another.
 type Animation { from: List<Int>, to: List<Int>, duration: Duration, elapsed: Duration = 0s }
+  claim @elapsed >= 0s
 
 // Makes a chart in which nothing has been spent. Its slices will run clockwise from twelve o'clock
 // in the order of `categories`, with the remainder last.
@@ -203,8 +208,11 @@ pub fn Chart.flush<E>(edit self, put: fn(Int, Int, u32) fails E) fails E {
     fail failure
   }
 
-  @flushed_edges.copy_from(@canvas.edges)
+  @mark_flushed()
 }
+
+// It's apart from `flush`, since claims can't rule out a panic in a generic function.
+fn Chart.mark_flushed(edit self) { @flushed_edges.copy_from(@canvas.edges) }
 
 // Blends one of the picture's pixels over a background, for a surface that has no alpha.
 pub fn blend(pixel: u32, background: Color) -> Color {
@@ -251,6 +259,8 @@ spec fn Chart.wedge_of(self, slice: Slice) -> Int {
 }
 
 fn Chart.slice(self, wedge: Int) -> Slice {
+  proved require 0 <= wedge <= @categories.size
+
   pixel_count = @shares.sizes[wedge]
   if @categories.get(wedge) is some(Category { label, color }) {
     return Slice { owner: :category(wedge), label, color, amount: @amounts[wedge], pixel_count }

@@ -2,6 +2,8 @@
 
 part proofs/shares
 
+const max_list_size = 1 << 48
+
 // What each slice stands for, and how many pixels it gets. Both lists have an item for each
 // category, which is 0 if it has no slice of its own, and then one for the remainder.
 pub data Shares { amounts: List<Int>, sizes: List<Int> }
@@ -32,8 +34,11 @@ pub spec fn is_too_small(amount: Int, total: Int, pixels: Int, minimum: Int) -> 
 // Combines the categories whose shares are under `minimum` pixels, and sizes the slices.
 pub fn share_out(amounts: [Int], pixels: Size, minimum: Int) -> Shares fails BadAmounts {
   require pixels > 0, minimum > 0
+  proved require amounts.size < max_list_size  // There has to be room for the remainder.
   spec total = amounts.sum()
   spec remainder = amounts.size
+  claim never panics
+  claim terminates
   claim succeeds == (amounts.all(amount => amount >= 0) and total <= Int.max_value())
   claim if succeeds {
     result.amounts.size == remainder + 1 and result.sizes.size == remainder + 1
@@ -106,7 +111,8 @@ fn add_up(amounts: [Int]) -> Int fails BadAmounts {
 
 // Moves the amounts that are too small to see into a new last item.
 fn combine_small(amounts: [Int], total: Int, pixels: Size, minimum: Int) -> List<Int> {
-  proved require amounts.all(amount => amount >= 0)
+  proved require amounts.all(amount => amount >= 0), total == amounts.sum()
+  proved require amounts.size < max_list_size
   claim result.size == amounts.size + 1 and result.sum() == amounts.sum()
   claim result.all(amount => amount >= 0)
   claim every i, amount in amounts {
@@ -117,7 +123,9 @@ fn combine_small(amounts: [Int], total: Int, pixels: Size, minimum: Int) -> List
   combined.reserve(amounts.size + 1)
   for i, amount in amounts {
     invariant combined.sum() + remainder == amounts[..i].sum()
+    invariant combined.size == i and remainder <= amounts[..i].sum()
 
+    prove amounts[..i + 1].sum() <= total
     if i128(amount) * pixels < i128(minimum) * total {
       remainder += amount
       combined.push(0)
@@ -154,12 +162,13 @@ fn apportion(amounts: [Int], total: Int, pixels: Size) -> List<Int> {
 
   var sizes = amounts.map(amount => whole_pixels(amount, total, pixels))
   priorities = amounts.map(amount => priority(amount, total, pixels))
-  spare = pixels - sizes.sum()
 
   // The spare pixels come from the shares that were rounded down, so those can take them all.
   spec wholes = sizes
   proof rounding_loss(amounts, total, pixels)
   prove wholes.sum() == amounts.sum(amount => amount * pixels / total)
+  prove wholes.all(size => size >= 0) and wholes.sum() <= pixels
+  spare = pixels - sizes.sum()
   prove priorities.count(p => p > 0) == amounts.count(amount => amount * pixels % total > 0)
   prove 0 <= spare <= priorities.count(p => p > 0)
   prove if priorities.count(p => p > 0) > 0 { spare > 0 }
