@@ -25,6 +25,24 @@ pub spec fn owner_of(edges: [Int], rank: Int) -> Int {
   (edges.find_where(edge => edge > rank) else edges.size) - 1
 }
 
+// How many of the first `pixels` ranks a wedge owns.
+pub spec fn count_owned(edges: [Int], wedge: Int, pixels: Int) -> Int {
+  range_list(0, pixels).count(rank => owner_of(edges, rank) == wedge)
+}
+
+pub proof fn wedge_owns_its_width(edges: [Int], wedge: Int, pixels: Int) {
+  require covers(edges, pixels), 0 <= wedge < edges.size - 1
+  claim count_owned(edges, wedge, pixels) == width(edges, wedge)
+
+  prove every rank in 0..pixels {
+    (owner_of(edges, rank) == wedge) == (edges[wedge] <= rank < edges[wedge + 1])
+  }
+
+  prove every done in 0..pixels + 1 {
+    count_owned(edges, wedge, done) == min(max(done, edges[wedge]), edges[wedge + 1]) - edges[wedge]
+  }
+}
+
 pub spec fn changes_owner(before: [Int], after: [Int], rank: Int) -> Bool {
   owner_of(before, rank) != owner_of(after, rank)
 }

@@ -11,9 +11,14 @@ must not panic
 must terminate
 
 import ./canvas { Canvas }
-import ./layout { between, count_changes, covers, ease, edges_of, finished, width }
+import ./layout {
+  between, count_changes, count_owned, covers, ease, edges_of, finished, wedge_owns_its_width,
+  width,
+}
 import ./ring as rings
-import ./shares as sharing { Shares, share_out }
+import ./shares as sharing { Shares, is_fair, is_too_small, share_out }
+
+part proofs/ringchart
 
 pub type Ring = rings.Ring
 pub type Color = rings.Color
@@ -228,8 +233,39 @@ pub fn blend(pixel: u32, background: Color) -> Color {
 
 // The slices in clockwise order, as for a legend.
 pub fn Chart.slices(self) -> List<Slice> {
+  claim every slice in result { @is_accurate(slice) and slice.pixel_count > 0 }
+
+  // It has each slice that's due, once and in order, and no other.
+  claim result.map(slice => @wedge_of(slice))
+    == range_list(0, @categories.size + 1).filter(wedge => @is_due(wedge))
+
+  // They account for all of the money and all of the pixels, in the same proportions.
+  spec total = @amounts.sum()
+  claim result.sum(slice => slice.amount) == total
+  claim result.sum(slice => slice.pixel_count) == if total > 0 { @pixel_count() } else { 0 }
+  claim every slice in result {
+    is_fair(slice.pixel_count, slice.amount, total, @pixel_count())
+  }
+
+  claim every slice in result {
+    slice.owner is :remainder(_) or slice.pixel_count >= @visible_minimum
+  }
+
+  claim every a in result {
+    every b in result {
+      if a.amount > b.amount { a.pixel_count >= b.pixel_count }
+    }
+  }
+
   var slices = List<Slice>()
   for wedge, size in @shares.sizes {
+    invariant slices.map(slice => @wedge_of(slice))
+      == range_list(0, wedge).filter(done => @is_due(done))
+    invariant slices.sum(slice => slice.amount) == @shares.amounts[..wedge].sum()
+    invariant slices.sum(slice => slice.pixel_count) == @shares.sizes[..wedge].sum()
+    invariant every slice in slices { @is_accurate(slice) and @is_shared_out(slice) }
+
+    proof due_slices_have_pixels(self, wedge)
     if size > 0 { slices.push(@slice(wedge)) }
   }
 
@@ -242,13 +278,49 @@ pub fn Chart.slice_at(self, x: Int, y: Int) -> Slice? {
   claim (result is not none) == (@canvas.painter(x, y) is some(wedge) and wedge <= @categories.size)
 
   // It names the wedge that's painted there, even if another has the same color.
-  claim if result is some(slice) { @canvas.painter(x, y) == @wedge_of(slice) }
+  claim if result is some(slice) {
+    @canvas.painter(x, y) == @wedge_of(slice) and @is_accurate(slice)
+  }
+
   claim if result is some(slice) {
     (@picture()[y * @canvas.ring.diameter + x] & 0xff_ffff) == slice.color
   }
 
   wedge = try @canvas.wedge_at(x, y)
   if wedge < @shares.sizes.size { @slice(wedge) } else { none }
+}
+
+// Whether all that a slice says is true of the chart's categories, amounts and picture.
+spec fn Chart.is_accurate(self, slice: Slice) -> Bool {
+  opaque
+  shown = Category { label: slice.label, color: slice.color }
+  matches_input = match slice.owner {
+    :category(index) => @categories.get(index) == shown and @amounts.get(index) == slice.amount
+    :remainder(members) => shown == @remainder
+      and members == range_list(0, @amounts.size).filter(index => @is_combined(index))
+      and slice.amount == members.sum(index => @amounts.get(index) else 0)
+  }
+
+  // During an animation, it's the size that the slice will end with.
+  edges = if @animation is some(animation) { animation.to } else { @canvas.edges }
+  matches_input and slice.pixel_count == count_owned(edges, @wedge_of(slice), @pixel_count())
+}
+
+// Whether a category spent something, but too little for a slice of its own.
+spec fn Chart.is_combined(self, index: Int) -> Bool {
+  @amounts.get(index) is some(amount)
+    and amount > 0
+    and is_too_small(amount, @amounts.sum(), @pixel_count(), @visible_minimum)
+}
+
+// Whether a category, or the remainder that comes after them, ought to have a slice.
+spec fn Chart.is_due(self, wedge: Int) -> Bool {
+  opaque
+  if @amounts.get(wedge) is some(amount) {
+    amount > 0 and not @is_combined(wedge)
+  } else {
+    any index in 0..@amounts.size { @is_combined(index) }
+  }
 }
 
 spec fn Chart.wedge_of(self, slice: Slice) -> Int {
@@ -260,7 +332,15 @@ spec fn Chart.wedge_of(self, slice: Slice) -> Int {
 
 fn Chart.slice(self, wedge: Int) -> Slice {
   proved require 0 <= wedge <= @categories.size
+  claim @wedge_of(result) == wedge and @is_accurate(result)
+  claim result.amount >= 0 and result.pixel_count == @shares.sizes[wedge]
+  claim result.pixel_count == 0 or @is_shared_out(result)
 
+  proof wedge_owns_its_width(
+    if @animation is some(animation) { animation.to } else { @canvas.edges },
+    wedge,
+    @pixel_count(),
+  )
   pixel_count = @shares.sizes[wedge]
   if @categories.get(wedge) is some(Category { label, color }) {
     return Slice { owner: :category(wedge), label, color, amount: @amounts[wedge], pixel_count }
@@ -277,8 +357,16 @@ fn Chart.slice(self, wedge: Int) -> Slice {
 
 // The categories that spent something but have no slice of their own.
 fn Chart.combined_categories(self) -> List<Int> {
+  claim result == range_list(0, @amounts.size).filter(index => @is_combined(index))
+  claim result.sum(index => @amounts.get(index) else 0) == @shares.amounts[@amounts.size]
+
   var combined = List<Int>()
   for index, amount in @amounts {
+    invariant combined == range_list(0, index).filter(done => @is_combined(done))
+    invariant combined.sum(done => @amounts.get(done) else 0) + @shares.amounts[..index].sum()
+      == @amounts[..index].sum()
+
+    proof due_slices_have_pixels(self, index)
     if amount > 0 and @shares.sizes[index] == 0 { combined.push(index) }
   }
 
