@@ -87,6 +87,9 @@ type Direction { right: i16, up: i16 }
 // Lists and sorts the ring's pixels. Make one Ring for all the charts of the same size.
 pub fn Ring.new(diameter: Int, thickness: Int) -> Ring fails BadShape {
   claim succeeds == (thickness >= 1 and 2 * thickness < diameter <= 4096)
+  claim if succeeds {
+    result.diameter == diameter and result.thickness == thickness
+  }
 
   size = Diameter.of(diameter) else fail BadShape { diameter, thickness }
   if thickness < 1 or thickness > (size - 1) / 2 { fail BadShape { diameter, thickness } }

@@ -153,6 +153,16 @@ pub fn Chart.animate_to(edit self, amounts: [Int], duration: Duration = 400ms) f
 
   claim if fails { identical(self, old self) }
 
+  // Nothing jumps. It starts from what's painted, unless it's already on its way there.
+  claim if duration > 0s { @canvas.edges == old @canvas.edges }
+  claim if succeeds and @animation is some(started) {
+    if old @animation is some(running) and running.to == started.to {
+      started == running
+    } else {
+      started.from == @canvas.edges and started.duration == duration and started.elapsed == 0s
+    }
+  }
+
   pixels = @pixel_count()
   @shares = share_out(amounts, pixels, @visible_minimum)
   @amounts.copy_from(amounts)
@@ -191,6 +201,17 @@ pub fn Chart.advance(edit self, elapsed: Duration) -> Int {
   edges = between(animation.from, animation.to, progress)
   if progress == finished { @animation = none }
   @canvas.move_edges(edges)
+}
+
+// However two charts got to the same amounts, by `show` or by any animations, they look the same.
+pub proof fn history_leaves_no_trace(a: Chart, b: Chart) {
+  require is_made_alike(a, b), a.amounts == b.amounts, not a.is_animating(), not b.is_animating()
+  claim a.picture() == b.picture()
+
+  prove a.shares.sizes == b.shares.sizes
+
+  sizes_fix_the_edges(a.canvas.edges, b.canvas.edges, a.shares.sizes, a.pixel_count())
+  prove a.canvas.colors == b.canvas.colors
 }
 
 pub fn Chart.is_animating(self) -> Bool { @animation is not none }

@@ -36,3 +36,10 @@ proof fn sums_differ_if_items_do(less: [Int], more: [Int]) {
     sums_differ_if_items_do(less[..less.size - 1], more[..less.size - 1])
   }
 }
+
+proof fn sizes_fix_the_edges(a: [Int], b: [Int], sizes: [Int], pixels: Int) {
+  require covers(a, pixels), covers(b, pixels), has_sizes(a, sizes), has_sizes(b, sizes)
+  claim a == b
+
+  prove every wedge in 0..sizes.size + 1 { a[wedge] == b[wedge] }
+}
