@@ -288,3 +288,15 @@ test blend {
   0x0012_3456, 0xabcdef => 0xabcdef
   0x80ff_00ff, 0x00ffff => 0x807fff
 }
+
+test "a blend is the nearest whole value to the exact mix, in each channel" (
+  pixel: u32,
+  background: Color,
+) {
+  opacity = F64(pixel >> 24) / 255.0
+  for shift in [0, 8, 16] {
+    (front, back) = (F64((pixel >> shift) & 0xff), F64((background >> shift) & 0xff))
+    blended = F64((blend(pixel, background) >> shift) & 0xff)
+    expect blended == (front * opacity + back * (1.0 - opacity)).round()
+  }
+}
