@@ -58,7 +58,6 @@ pub fn Canvas.move_edges(edit self, edges: [Int]) -> Int {
   var repainted = 0
   for wedge, color in @colors {
     invariant repainted == count_changes(@edges, edges, edges[wedge])
-    invariant @picture.size == @ring.diameter * @ring.diameter
     invariant every offset, pixel in @picture {
       pixel
         == if @ring.rank_of(offset) is some(rank) and rank < edges[wedge] {

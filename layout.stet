@@ -34,10 +34,6 @@ pub proof fn wedge_owns_its_width(edges: [Int], wedge: Int, pixels: Int) {
   require covers(edges, pixels), 0 <= wedge < edges.size - 1
   claim count_owned(edges, wedge, pixels) == width(edges, wedge)
 
-  prove every rank in 0..pixels {
-    (owner_of(edges, rank) == wedge) == (edges[wedge] <= rank < edges[wedge + 1])
-  }
-
   prove every done in 0..pixels + 1 {
     count_owned(edges, wedge, done) == min(max(done, edges[wedge]), edges[wedge + 1]) - edges[wedge]
   }

@@ -27,10 +27,14 @@ pub type Ring {
 }
   claim 1 <= @thickness and 2 * @thickness < @diameter
   claim 0 < @ranked.size <= @diameter * @diameter
+
+  // It lists exactly the pixels between the rims, clockwise, and each of them once.
   claim are_on_ring(@ranked, @diameter, @diameter - 2 * @thickness)
   claim are_clockwise(@ranked, @diameter)
   claim are_distinct(@ranked)
   claim miss_nothing(@ranked, @diameter, @diameter - 2 * @thickness)
+
+  // This lets a tap search just one quarter.
   claim are_one_quarter_turned(@ranked, @diameter)
 
 // Whether each pixel is in the picture, is between the rims, and isn't wholly transparent.
@@ -174,7 +178,6 @@ internal fn Ring.rank_at(self, x: Int, y: Int) -> Size? {
   if not (0 <= x < @diameter and 0 <= y < @diameter) { return none }
 
   offset = y * @diameter + x
-  prove offset < @diameter * @diameter
   rank = likely_rank(@ranked, direction_to(offset, @diameter), @diameter)
   found = try @ranked.get(rank)
   if (found & offset_mask) == offset { rank } else { none }
@@ -203,6 +206,7 @@ fn likely_rank(ranked: [RingPixel], toward: Direction, diameter: Diameter) -> Si
   ranked.size  // Only the very center is in no quarter, and that's in the hole.
 }
 
+// How many of the top right quarter's pixels come before this one.
 fn count_earlier(quarter: [RingPixel], direction: Direction, diameter: Diameter) -> Size {
   proved require is_top_right(direction.spot()), are_clockwise(quarter, diameter)
   proved require every pixel in quarter {
@@ -253,6 +257,7 @@ fn rank_pixels(diameter: Diameter, hole: Int) -> List<RingPixel> {
   ranked
 }
 
+// The top right quarter, clockwise.
 fn sorted_quarter(diameter: Diameter, hole: Int) -> List<Direction> {
   proved require 0 < hole < diameter
   claim result.size <= diameter * diameter
@@ -263,11 +268,7 @@ fn sorted_quarter(diameter: Diameter, hole: Int) -> List<Direction> {
   }
 
   var quarter = top_right_quarter(diameter, hole)
-  spec unsorted = quarter
-  proof order_is_sortable(quarter)
   quarter.sort_with(comes_before)
-  proof permutation_distinct(quarter, unsorted, direction => direction)
-  prove every direction in quarter { is_in_quarter(direction, diameter, hole) }
   prove every j in 0..quarter.size {
     every i in 0..j { is_earlier(quarter[i].spot(), quarter[j].spot()) }
   } by {
@@ -277,6 +278,7 @@ fn sorted_quarter(diameter: Diameter, hole: Int) -> List<Direction> {
   quarter
 }
 
+// Packs the top right quarter, and after it the same pixels turned once, twice and three times.
 fn all_four_quarters(quarter: [Direction], diameter: Diameter, hole: Int) -> List<RingPixel> {
   proved require 0 < hole < diameter, quarter.size <= diameter * diameter
   proved require every direction in quarter { is_in_quarter(direction, diameter, hole) }
@@ -284,6 +286,7 @@ fn all_four_quarters(quarter: [Direction], diameter: Diameter, hole: Int) -> Lis
 
   var ranked = List.filled(4 * quarter.size, u32(0))
   for rank, first in quarter {
+    // Each pass fills in one place of all four quarters.
     invariant has_turns_of(ranked, quarter, rank, diameter)
 
     alpha = coverage(first, diameter, hole)
@@ -310,9 +313,6 @@ fn top_right_quarter(diameter: Diameter, hole: Int) -> List<Direction> {
   for y in reverse 0..diameter / 2 {
     invariant quarter.size <= (diameter / 2 - y) * diameter
     invariant quarter.all_distinct(direction => direction)
-    invariant every listed in quarter {
-      is_in_quarter(listed, diameter, hole) and listed.up <= diameter - 1 - 2 * y
-    }
 
     invariant every wanted: Direction {
       if is_in_quarter(wanted, diameter, hole) and wanted.up <= diameter - 1 - 2 * y {
@@ -323,8 +323,6 @@ fn top_right_quarter(diameter: Diameter, hole: Int) -> List<Direction> {
     up = diameter - 1 - 2 * y
     (start, end) = columns_in_row(up, diameter, hole)
     for x in start..end {
-      invariant quarter.size <= (diameter / 2 - y - 1) * diameter + x
-      invariant quarter.all_distinct(direction => direction)
       invariant every listed in quarter {
         is_in_quarter(listed, diameter, hole)
           and (listed.up < up or (listed.up == up and listed.right < 2 * x + 1 - diameter))
@@ -396,7 +394,6 @@ fn direction_to(offset: Int, diameter: Diameter) -> Direction {
   proved require 0 <= offset < diameter * diameter
   claim result.spot() == spot_at(offset, diameter) and result.spot().is_pixel(diameter)
 
-  proof quotient_bound(offset, diameter, diameter)
   Direction {
     right: i16(2 * (offset % diameter) + 1 - diameter),
     up: i16(diameter - 1 - 2 * (offset / diameter)),
@@ -414,7 +411,6 @@ fn Direction.offset(self, diameter: Diameter) -> Int {
   proved require @spot().is_pixel(diameter)
   claim 0 <= result < diameter * diameter and spot_at(result, diameter) == @spot()
 
-  proof index_splits((diameter - 1 - @up) / 2, (diameter - 1 + @right) / 2, diameter)
   (diameter - 1 - @up) / 2 * diameter + (diameter - 1 + @right) / 2
 }
 

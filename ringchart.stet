@@ -208,10 +208,7 @@ pub proof fn history_leaves_no_trace(a: Chart, b: Chart) {
   require is_made_alike(a, b), a.amounts == b.amounts, not a.is_animating(), not b.is_animating()
   claim a.picture() == b.picture()
 
-  prove a.shares.sizes == b.shares.sizes
-
   sizes_fix_the_edges(a.canvas.edges, b.canvas.edges, a.shares.sizes, a.pixel_count())
-  prove a.canvas.colors == b.canvas.colors
 }
 
 pub fn Chart.is_animating(self) -> Bool { @animation is not none }

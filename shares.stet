@@ -125,7 +125,6 @@ fn combine_small(amounts: [Int], total: Int, pixels: Size, minimum: Int) -> List
     invariant combined.sum() + remainder == amounts[..i].sum()
     invariant combined.size == i and remainder <= amounts[..i].sum()
 
-    prove amounts[..i + 1].sum() <= total
     if i128(amount) * pixels < i128(minimum) * total {
       remainder += amount
       combined.push(0)
@@ -261,6 +260,8 @@ fn find_cutoff(priorities: [u64], wanted: Int) -> u64 {
   while low < high {
     // The cutoff stays between `low` and `high`.
     invariant low <= high and priorities.count(p => p > high) <= wanted
+
+    // Anything below `low` has too many priorities above it.
     invariant low == 0 or priorities.count(p => p >= low) > wanted
     decreases high - low
 

@@ -18,15 +18,13 @@ proof fn gains_are_the_changes(wedge: Int, before: [Int], after: [Int], pixels: 
       + (behind.end - behind.start)
       + (ahead.end - ahead.start)
 
-  prove every rank in after[wedge]..after[wedge + 1] {
-    changes_owner(before, after, rank) == (rank < behind.end or rank >= ahead.start)
-  }
-
+  // The wedge is three runs: what it gained behind, what it kept, and what it gained ahead.
   count_run(before, after, behind.start, behind.end, true)
   count_run(before, after, behind.end, ahead.start, false)
   count_run(before, after, ahead.start, ahead.end, true)
 }
 
+// A run whose ranks all change owner adds its length to the count, and one where none do adds 0.
 proof fn count_run(before: [Int], after: [Int], start: Int, end: Int, changes: Bool) {
   require 0 <= start <= end,
     every rank in start..end { changes_owner(before, after, rank) == changes }

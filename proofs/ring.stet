@@ -1,5 +1,8 @@
 part of ring
 
+// The sort puts the top right quarter in clockwise order, with no ties. Turning it keeps that order
+// and each pixel's distance, and the four turns reach every pixel but the very center.
+
 spec fn Direction.spot(self) -> Spot { Spot { right: @right, up: @up } }
 
 spec fn is_top_right(spot: Spot) -> Bool { spot.right >= 0 and spot.up > 0 }
@@ -25,6 +28,7 @@ spec fn turned(spot: Spot, turns: Int) -> Spot {
   }
 }
 
+// Whether a packed pixel is the one at this spot, and is visible.
 spec fn stands_for(pixel: RingPixel, spot: Spot, diameter: Diameter) -> Bool {
   opaque
   (pixel & offset_mask) < diameter * diameter
@@ -61,34 +65,6 @@ spec fn are_one_quarter_turned(ranked: [RingPixel], diameter: Diameter) -> Bool 
   }
 }
 
-proof fn order_is_sortable(quarter: [Direction]) {
-  require every direction in quarter { is_top_right(direction.spot()) }
-  claim is_strict_weak_order(quarter, comes_before)
-
-  prove every a in quarter {
-    every b in quarter {
-      every c in quarter {
-        not comes_before(a, c) or comes_before(a, b) or comes_before(b, c)
-      }
-    }
-  } by {
-    order_is_transitive(a, b, c)
-  }
-}
-
-proof fn order_is_transitive(a: Direction, b: Direction, c: Direction) {
-  require is_top_right(a.spot()), is_top_right(b.spot()), is_top_right(c.spot())
-  claim not comes_before(a, c) or comes_before(a, b) or comes_before(b, c)
-
-  spec ab = a.up * b.right - a.right * b.up
-  spec bc = b.up * c.right - b.right * c.up
-  spec ac = a.up * c.right - a.right * c.up
-  prove ac * b.up == ab * c.up + bc * a.up
-  scaling_keeps_order(ab, 0, c.up)
-  scaling_keeps_order(bc, 0, a.up)
-  scaling_keeps_order(ac, 0, b.up)
-}
-
 proof fn order_has_no_ties(a: Direction, b: Direction) {
   require is_top_right(a.spot()), is_top_right(b.spot())
   claim comes_before(a, b) == is_earlier(a.spot(), b.spot())
@@ -101,6 +77,8 @@ proof fn turns_are_clockwise(a: Spot, a_turns: Int, b: Spot, b_turns: Int) {
   claim is_earlier(turned(a, a_turns), turned(b, b_turns))
 }
 
+// A rank is `turns_at(rank, size) * size + place_in_quarter(rank, size)`. They're written as cases,
+// which keeps products of variables out of the proofs.
 spec fn turns_at(rank: Int, size: Int) -> Int {
   if rank < size { 0 } else if rank < 2 * size { 1 } else if rank < 3 * size { 2 } else { 3 }
 }
@@ -169,7 +147,6 @@ proof fn turning_keeps_order(
     }
   } by {
     comes_from_quarter(ranked, quarter, diameter, i)
-    comes_from_quarter(ranked, quarter, diameter, j)
     turns_are_clockwise(
       quarter[place_in_quarter(i, size)].spot(),
       turns_at(i, size),
@@ -231,6 +208,7 @@ spec fn turns_to(spot: Spot) -> Int {
   }
 }
 
+// Any pixel of the ring can be turned back to one in the quarter, whose turn is then listed.
 proof fn turning_reaches(
   ranked: [RingPixel],
   quarter: [Direction],
@@ -246,14 +224,9 @@ proof fn turning_reaches(
   spec spot = spot_at(offset, diameter)
   spec turns = turns_to(spot)
   spec back = turned(spot, (4 - turns) % 4)
-  quotient_bound(offset, diameter, diameter)
-  prove spot.is_pixel(diameter)
   prove spot.right != 0 or spot.up != 0
   prove is_top_right(back) and back.is_pixel(diameter) and turned(back, turns) == spot
-  prove is_on_ring(back, diameter, hole)
   spec first = Direction { right: i16(back.right), up: i16(back.up) }
-  prove is_in_quarter(first, diameter, hole)
-  prove quarter.has(first)
   if quarter.find(first) is some(i) {
     spec rank = match turns {
       0 => i
@@ -263,20 +236,14 @@ proof fn turning_reaches(
     }
 
     prove stands_for(ranked[rank], spot, diameter)
-    spots_differ(ranked[rank] & offset_mask, offset, diameter)
   }
 }
 
-proof fn spots_differ(a: Int, b: Int, diameter: Diameter) {
-  require a >= 0, b >= 0
-  claim a == b or spot_at(a, diameter) != spot_at(b, diameter)
-}
-
+// The middle pixel of the top row is on every ring.
 proof fn ring_has_a_top(ranked: [RingPixel], diameter: Diameter, hole: Int) {
   require 0 < hole < diameter, miss_nothing(ranked, diameter, hole)
   claim ranked.size > 0
 
   index_splits(0, diameter / 2, diameter)
-  squares_keep_order(hole - 1, diameter - 1)
   prove is_on_ring(spot_at(diameter / 2, diameter), diameter, hole)
 }
