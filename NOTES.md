@@ -9,6 +9,9 @@
   pixels that are shared out, painted and tapped are the same ones.
 - **What about a category whose refunds exceed its spending?** A ring can't show a negative share,
   so the amounts are refused. The caller decides whether to pass 0 instead.
+- **What does a tap name on a remainder that's shrinking away?** Its label, with the members and the
+  amount that the new amounts give it. If it's leaving altogether, that's no members and 0, though
+  its pixels still show. Listing its old members would count money that now has its own slices.
 
 ## Rules that must always hold
 1. The slices add up to exactly the ring's pixel count, whenever anything was spent.
@@ -20,6 +23,8 @@
 6. A frame rewrites only the pixels that change owner, and an animation ends on the same picture
    as painting its amounts from scratch.
 7. Each slice is one wedge: the ring's pixels are ranked clockwise, each of them once.
+8. The legend and a tapped slice have the labels and amounts that were passed in.
+9. Nothing panics, unless the caller makes one of the mistakes that README.md lists.
 
 ## Other rules
 - Slices run clockwise from twelve o'clock in the order of the categories, with the remainder last.
