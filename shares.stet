@@ -165,6 +165,15 @@ fn apportion(amounts: [Int], total: Int, pixels: Size) -> List<Int> {
   // The spare pixels come from the shares that were rounded down, so those can take them all.
   spec wholes = sizes
   proof rounding_loss(amounts, total, pixels)
+
+  // This package's own proof finds these unaided, but the proof in an app that imports it doesn't.
+  prove every i, amount in amounts {
+    0 <= amount <= total
+      and wholes[i] == amount * pixels / total
+      and wholes[i] == whole_pixels(amount, total, pixels)
+      and priorities[i] == priority(amount, total, pixels)
+  }
+
   prove wholes.sum() == amounts.sum(amount => amount * pixels / total)
   prove wholes.all(size => size >= 0) and wholes.sum() <= pixels
   spare = pixels - sizes.sum()

@@ -7,6 +7,8 @@ proof fn gains_are_the_changes(wedge: Int, before: [Int], after: [Int], pixels: 
     before.size == after.size,
     0 <= wedge < after.size - 1
 
+  require pixels <= Int.max_value(), after.size <= 1 << 48  // `gains` is code, which has limits.
+
   spec behind = gains(wedge, before, after)[0]
   spec ahead = gains(wedge, before, after)[1]
   claim every rank in after[wedge]..after[wedge + 1] {
