@@ -135,6 +135,19 @@ test "repeating the amounts on every frame doesn't stall the animation" {
   expect not chart.is_animating()
 }
 
+test "amounts that change a little on every frame don't stall the animation" {
+  var chart = Chart.new(Ring.new(64, 10), numbered(2))
+  chart.show([30, 70])
+  for frame in 0..250 {
+    chart.animate_to([70 + frame % 2, 30])
+    _ = chart.advance(8ms)
+  }
+
+  // Those two shares of the 1,864 pixels are 1,305 and 1,310.
+  expect chart.painted(1) >= 1305
+  expect chart.painted(1) <= 1310
+}
+
 test "a slice that's shrinking into the remainder still answers with its real amount" {
   var chart = Chart.new(Ring.new(20, 5), numbered(2))
   chart.show([7, 7])
