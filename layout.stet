@@ -83,6 +83,11 @@ pub fn between(from: [Int], to: [Int], progress: Progress) -> List<Int> {
     if covers(from, pixels) and covers(to, pixels) { covers(result, pixels) }
   }
 
+  // Rounding never holds an edge back, or a move that's redirected on every frame could stall.
+  claim every i, edge in result {
+    (edge - from[i]).abs() * finished >= (to[i] - from[i]).abs() * progress
+  }
+
   // Rounding never takes a wedge outside its two sizes, so a thin one can't flicker as it travels.
   claim every wedge in 0..from.size - 1 {
     min(width(from, wedge), width(to, wedge))

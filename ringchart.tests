@@ -148,6 +148,33 @@ test "amounts that change a little on every frame don't stall the animation" {
   expect chart.painted(1) <= 1310
 }
 
+type FrameMs = Int where 1 <= it <= 100
+
+test "the picture catches up with amounts that never stop changing" (
+  start: [u8; 4],
+  targets: [[u8; 4]; 3],
+  frame_ms: FrameMs,
+) {
+  (diameter, thickness) = each((13, 4), (96, 16))
+  var chart = Chart.new(Ring.new(diameter, thickness), numbered(4))
+  var layouts = List<List<Int>>()
+  for target in targets {
+    _ = chart.play(:show(target))
+    layouts.push(chart.canvas.edges)
+  }
+
+  // For two seconds, which is five times an animation's length, the targets take turns.
+  _ = chart.play(:show(start))
+  for frame in 0..2000 / frame_ms {
+    _ = chart.play(:animate_to(targets[frame % 3]))
+    _ = chart.advance(Duration.from_ms(frame_ms))
+  }
+
+  for i, edge in chart.canvas.edges {
+    expect layouts.any(edges => edges[i] <= edge) and layouts.any(edges => edges[i] >= edge)
+  }
+}
+
 test "a slice that's shrinking into the remainder still answers with its real amount" {
   var chart = Chart.new(Ring.new(20, 5), numbered(2))
   chart.show([7, 7])
