@@ -36,5 +36,6 @@
 - Only the rims are smoothed. A pixel at a boundary has one owner, and only that owner's color.
 - During an animation, a tap goes by what's painted, but its numbers and the legend are already those
   of the new amounts.
-- New amounts redirect an animation from where it is. If they lead to the boundaries that it's already
-  moving to, it keeps its timing.
+- An animation starts and ends gently. New amounts redirect it from where it is, at speed, so that the
+  picture keeps up with amounts that change on every frame. If they lead to the boundaries that it's
+  already moving to, it keeps its timing, unless the new duration is 0.

@@ -95,7 +95,15 @@ pub fn between(from: [Int], to: [Int], progress: Progress) -> List<Int> {
       <= max(width(from, wedge), width(to, wedge))
   }
 
-  List.filled_by(from.size, i => from[i] + ((to[i] - from[i]) * progress).floor_div(finished))
+  List.filled_by(from.size, i => partway(from[i], to[i], progress))
+}
+
+// Moves one edge, rounding toward where it's going.
+fn partway(from: Int, to: Int, progress: Progress) -> Int {
+  proved require 0 <= from <= max_pixels, 0 <= to <= max_pixels
+
+  moved = (to - from) * progress
+  from + if moved > 0 { moved.ceil_div(finished) } else { moved.floor_div(finished) }
 }
 
 pub spec fn width(edges: [Int], wedge: Int) -> Int {
@@ -104,12 +112,20 @@ pub spec fn width(edges: [Int], wedge: Int) -> Int {
   edges[wedge + 1] - edges[wedge]
 }
 
-// Turns time into progress that starts and ends gently, by the smoothstep curve.
-pub fn ease(elapsed: Duration, duration: Duration) -> Progress {
+// How a move starts. One that takes over from another mustn't start from rest again, or amounts
+// that change on every frame would never let it pick up speed.
+pub type Start = from_rest | at_speed
+
+// Turns time into progress that ends gently. From rest it follows the smoothstep curve, and at
+// speed a parabola.
+pub fn ease(elapsed: Duration, duration: Duration, start: Start) -> Progress {
   require elapsed >= 0s
   claim (result == finished) == (elapsed >= duration)
 
   if elapsed >= duration { return finished }
   linear = Int(i128(elapsed.micros()) * finished / duration.micros())
-  linear * linear * (3 * finished - 2 * linear) / (finished * finished)
+  match start {
+    :from_rest => linear * linear * (3 * finished - 2 * linear) / (finished * finished)
+    :at_speed => linear * (2 * finished - linear) / finished
+  }
 }

@@ -12,8 +12,8 @@ must terminate
 
 import ./canvas { Canvas }
 import ./layout {
-  between, count_changes, count_owned, covers, ease, edges_of, finished, wedge_owns_its_width,
-  width,
+  Start, between, count_changes, count_owned, covers, ease, edges_of, finished,
+  wedge_owns_its_width, width,
 }
 import ./ring as rings
 import ./shares as sharing { Shares, is_fair, is_too_small, share_out }
@@ -95,7 +95,13 @@ spec fn has_sizes(edges: [Int], sizes: [Int]) -> Bool {
 }
 
 // A move from one list of edges to another.
-type Animation { from: List<Int>, to: List<Int>, duration: Duration, elapsed: Duration = 0s }
+type Animation {
+  from: List<Int>,
+  to: List<Int>,
+  duration: Duration,
+  start: Start,
+  elapsed: Duration = 0s,
+}
   claim @elapsed >= 0s
 
 // Makes a chart in which nothing has been spent. Its slices will run clockwise from twelve o'clock
@@ -175,7 +181,9 @@ pub fn Chart.animate_to(edit self, amounts: [Int], duration: Duration = 400ms) f
 
   // Starting over would stall a caller that passes the same amounts on every frame.
   if @animation is some(running) and running.to == to { return }
-  @animation = Animation { from: @canvas.edges, to, duration }
+
+  start: Start = if @animation is none { :from_rest } else { :at_speed }
+  @animation = Animation { from: @canvas.edges, to, duration, start }
 }
 
 // Paints the next frame, given the time since the last one. It rewrites only the pixels that change
@@ -197,7 +205,7 @@ pub fn Chart.advance(edit self, elapsed: Duration) -> Int {
 
   edit animation = @animation else return 0
   animation.elapsed += elapsed
-  progress = ease(animation.elapsed, animation.duration)
+  progress = ease(animation.elapsed, animation.duration, animation.start)
   edges = between(animation.from, animation.to, progress)
   if progress == finished { @animation = none }
   @canvas.move_edges(edges)
