@@ -2,6 +2,8 @@
 
 import ./ring { max_diameter }
 
+part proofs/layout
+
 const max_pixels = max_diameter * max_diameter
 
 // Whether the wedges cover the ring, with no gap and no overlap.
@@ -76,7 +78,10 @@ pub type Progress = Int where 0 <= it <= finished
 pub fn between(from: [Int], to: [Int], progress: Progress) -> List<Int> {
   require from.size == to.size
   proved require from.all(edge => 0 <= edge <= max_pixels), to.all(edge => 0 <= edge <= max_pixels)
+  claim never panics
+  claim terminates
   claim result.size == from.size
+  claim every i, edge in result { edge == partway(from[i], to[i], progress) }
   claim if progress == 0 { result == from }
   claim if progress == finished { result == to }
   claim every pixels: Int {
@@ -106,6 +111,10 @@ fn partway(from: Int, to: Int, progress: Progress) -> Int {
   from + if moved > 0 { moved.ceil_div(finished) } else { moved.floor_div(finished) }
 }
 
+pub spec fn is_on_the_way(edge: Int, from: Int, to: Int) -> Bool {
+  min(from, to) <= edge <= max(from, to)
+}
+
 pub spec fn width(edges: [Int], wedge: Int) -> Int {
   require 0 <= wedge < edges.size - 1
 
@@ -120,6 +129,8 @@ pub type Start = from_rest | at_speed
 // speed a parabola.
 pub fn ease(elapsed: Duration, duration: Duration, start: Start) -> Progress {
   require elapsed >= 0s
+  claim never panics
+  claim terminates
   claim (result == finished) == (elapsed >= duration)
 
   if elapsed >= duration { return finished }

@@ -12,8 +12,8 @@ must terminate
 
 import ./canvas { Canvas }
 import ./layout {
-  Start, between, count_changes, count_owned, covers, ease, edges_of, finished,
-  wedge_owns_its_width, width,
+  Start, between, count_changes, count_owned, covers, ease, edges_of, finished, is_on_the_way,
+  ease_never_goes_back, edges_never_go_back, wedge_owns_its_width, width,
 }
 import ./ring as rings
 import ./shares as sharing { Shares, is_fair, is_too_small, share_out }
@@ -74,6 +74,11 @@ pub type Chart {
       and has_sizes(animation.to, @shares.sizes)
   } else {
     has_sizes(@canvas.edges, @shares.sizes)
+  }
+
+  // What's painted is as far along as the animation is.
+  claim if @animation is some(Animation { from, to, duration, start, elapsed }) {
+    @canvas.edges == between(from, to, ease(elapsed, duration, start))
   }
 
   // Only `show` and `animate_to` change the amounts, and nothing changes what it was made with.
@@ -196,6 +201,11 @@ pub fn Chart.advance(edit self, elapsed: Duration) -> Int {
   // One move paints the frame, and a move paints only the pixels that change owner.
   claim Canvas.move_edges.calls.size <= 1
 
+  // No boundary goes backward, or past its new place.
+  claim if old @animation is some(running) {
+    every i, edge in @canvas.edges { is_on_the_way(edge, (old @canvas.edges)[i], running.to[i]) }
+  }
+
   // It ends exactly when its time is up.
   claim if old @animation is some(running) and running.elapsed + elapsed < running.duration {
     @animation == Animation { ..running, elapsed: running.elapsed + elapsed }
@@ -204,9 +214,17 @@ pub fn Chart.advance(edit self, elapsed: Duration) -> Int {
   }
 
   edit animation = @animation else return 0
+  spec earlier = animation.elapsed
   animation.elapsed += elapsed
   progress = ease(animation.elapsed, animation.duration, animation.start)
   edges = between(animation.from, animation.to, progress)
+  proof ease_never_goes_back(earlier, animation.elapsed, animation.duration, animation.start)
+  proof edges_never_go_back(
+    animation.from,
+    animation.to,
+    ease(earlier, animation.duration, animation.start),
+    progress,
+  )
   if progress == finished { @animation = none }
   @canvas.move_edges(edges)
 }
