@@ -149,6 +149,9 @@ pub fn Chart.show(edit self, amounts: [Int]) fails BadAmounts {
     identical(self, old self)
   }
 
+  claim Canvas.move_edges.calls.size <= 1
+  claim never uses Ring.fill except [Canvas.move_edges]
+
   @animate_to(amounts, 0s)
 }
 
@@ -173,6 +176,10 @@ pub fn Chart.animate_to(edit self, amounts: [Int], duration: Duration = 400ms) f
       started.from == @canvas.edges and started.duration == duration and started.elapsed == 0s
     }
   }
+
+  // Even painting at once is one move, which paints only the pixels that change owner.
+  claim Canvas.move_edges.calls.size <= 1
+  claim never uses Ring.fill except [Canvas.move_edges]
 
   pixels = @pixel_count()
   @shares = share_out(amounts, pixels, @visible_minimum)
@@ -200,6 +207,7 @@ pub fn Chart.advance(edit self, elapsed: Duration) -> Int {
 
   // One move paints the frame, and a move paints only the pixels that change owner.
   claim Canvas.move_edges.calls.size <= 1
+  claim never uses Ring.fill except [Canvas.move_edges]
 
   // No boundary goes backward, or past its new place.
   claim if old @animation is some(running) {
