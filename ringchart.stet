@@ -260,6 +260,8 @@ pub fn Chart.picture(self) -> [u32] { @canvas.picture }
 // `put(x, y, pixel)` for each pixel whose owner has changed since the last flush, or the first
 // time, for all of the ring's. If `put` fails, the next flush sends the whole ring again.
 pub fn Chart.flush<E>(edit self, put: fn(Int, Int, u32) fails E) fails E {
+  claim identical(self, Chart { ..old self, flushed_edges: @flushed_edges })
+
   @canvas.each_change_since(@flushed_edges, put) catch failure {
     @flushed_edges.fill(0)
     fail failure

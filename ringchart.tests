@@ -323,6 +323,24 @@ test "a surface that failed partway through a flush gets the whole ring again" {
   expect sent == 2 * chart.pixel_count()
 }
 
+test "a flush leaves the surface right, wherever earlier ones failed" (rounds: [(Step, u8?); 12]) {
+  var chart = Chart.new(Ring.new(13, 4), numbered(4)), surface = List.filled(13 * 13, u32(0))
+  for (step, fails_after) in rounds {
+    if step is not :flush { _ = chart.play(step) }
+
+    var sent = 0
+    chart.flush((x, y, pixel) => {
+      if fails_after is some(limit) and sent == limit { fail Unplugged {} }
+      surface[y * 13 + x] = pixel
+      sent += 1
+    }) catch _ {
+      continue
+    }
+
+    expect surface == chart.picture()
+  }
+}
+
 test blend {
   0xff12_3456, 0xabcdef => 0x123456
   0x0012_3456, 0xabcdef => 0xabcdef
