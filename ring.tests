@@ -62,7 +62,7 @@ test "a spot outside the picture has no rank" {
 }
 
 test "a pixel's coverage is within a tenth of the area that a true ring covers" {
-  (diameter, thickness) = each((24, 5), (33, 1), (48, 12))
+  (diameter, thickness) = each((24, 5), (33, 1), (48, 12), (360, 6), (1025, 2), (max_diameter, 1))
   radius = F64(diameter) / 2.0
   for pixel in Ring.new(diameter, thickness).ranked {
     offset = Int(pixel & offset_mask)
