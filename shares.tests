@@ -6,6 +6,28 @@ test apportion {
   [590, 409, 1], 1000, 10 => [5, 4, 1]  // An amount that would vanish goes first.
 }
 
+// The plain version, from NOTES.md: it sorts the slices by their right to a spare pixel.
+fn plain_sizes(amounts: [Int], pixels: Int) -> List<Int> {
+  total = amounts.sum()
+  if total == 0 { return List.filled(amounts.size, 0) }
+
+  var sizes = amounts.map(amount => amount * pixels / total)
+  queue = List.filled_by(amounts.size, i => i).sorted_by(i => {
+    would_vanish = amounts[i] > 0 and sizes[i] == 0
+    (not would_vanish, -(amounts[i] * pixels % total), i)
+  })
+
+  spare = pixels - sizes.sum()
+  for i in queue[..spare] { sizes[i] += 1 }
+  sizes
+}
+
+test "spare pixels go where the plain version puts them" (amounts: List<u8>, size: u8) {
+  pixels = 8 + Int(size)
+  shares = share_out(amounts.map(amount => Int(amount)), pixels, each(1, 4))
+  expect shares.sizes == plain_sizes(shares.amounts, pixels)
+}
+
 test "the largest total is shared exactly" {
   total = Int.max_value()
   expect apportion([total / 2, total / 2 + 1], total, 13_000_001) == [6_500_000, 6_500_001]
