@@ -142,6 +142,7 @@ pub fn Chart.new(
 pub fn Chart.show(edit self, amounts: [Int]) fails BadAmounts {
   require amounts.size == @category_count()
   claim succeeds == (amounts.all(amount => amount >= 0) and amounts.sum() <= Int.max_value())
+  claim if fails reason { reason.is_true_of(amounts) }
   claim if succeeds { @amounts == amounts and not @is_animating() }
   claim if succeeds {
     has_sizes(@canvas.edges, share_out(amounts, @pixel_count(), @visible_minimum).sizes)
@@ -161,6 +162,7 @@ pub fn Chart.show(edit self, amounts: [Int]) fails BadAmounts {
 pub fn Chart.animate_to(edit self, amounts: [Int], duration: Duration = 400ms) fails BadAmounts {
   require amounts.size == @category_count(), duration >= 0s
   claim succeeds == (amounts.all(amount => amount >= 0) and amounts.sum() <= Int.max_value())
+  claim if fails reason { reason.is_true_of(amounts) }
   claim if succeeds {
     @amounts == amounts and @shares == share_out(amounts, @pixel_count(), @visible_minimum)
   }

@@ -20,6 +20,14 @@ BadAmounts is Shown {
   }
 }
 
+// Whether a refusal gives a true reason.
+pub spec fn BadAmounts.is_true_of(self, amounts: [Int]) -> Bool {
+  match self {
+    :negative(index) => amounts.get(index) is some(amount) and amount < 0
+    :total_too_large => amounts.sum() > Int.max_value()
+  }
+}
+
 // Whether `size` is less than one pixel from amount / total of all the pixels.
 pub spec fn is_fair(size: Int, amount: Int, total: Int, pixels: Int) -> Bool {
   opaque
