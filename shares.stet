@@ -233,6 +233,7 @@ fn priority(amount: Int, total: Int, pixels: Size) -> u64 {
 // equal priorities wins.
 fn hand_out(spare: Int, priorities: [u64], edit sizes: [Int]) {
   proved require sizes.size == priorities.size, 0 <= spare <= priorities.count(p => p > 0)
+  proved require sizes.all(size => size < Int.max_value())
   spec before = old sizes
   claim sizes.sum() == before.sum() + spare
   claim every i, size in sizes {
@@ -258,12 +259,9 @@ fn hand_out(spare: Int, priorities: [u64], edit sizes: [Int]) {
         or (sizes[j] == before[j] + 1 and priorities[j] >= max(cutoff, 1))
     }
 
-    if candidate > cutoff {
-      sizes[i] += 1
-    } else if candidate == cutoff and ties_left > 0 {
-      sizes[i] += 1
-      ties_left -= 1
-    }
+    wins_tie = candidate == cutoff and ties_left > 0
+    sizes[i] += Int(candidate > cutoff or wins_tie)
+    ties_left -= Int(wins_tie)
   }
 }
 

@@ -10,7 +10,8 @@ cd "$app"
 block() { awk -v fence="\`\`\`$1" '$0 == fence { on = 1; next } /^```/ { on = 0 } on' "$package/README.md"; }
 
 stet new . tool empty
-stet add "$package" charts/ringchart
+stet add "$package" charts/ringchart > added.txt 2>&1 || { cat added.txt; exit 1; }
+if grep 'could panic' added.txt; then exit 1; fi
 rm -f src/main.tests
 block stet > src/main.stet
 [ "$(stet run src/main.stet)" = "$(block text)" ]
