@@ -418,6 +418,7 @@ fn Chart.combined_categories(self) -> List<Int> {
 
   var combined = List<Int>()
   for index, amount in @amounts {
+    // It has the combined categories so far, and they hold the money that has no slice.
     invariant combined == range_list(0, index).filter(done => @is_combined(done))
     invariant combined.sum(done => @amounts.get(done) else 0) + @shares.amounts[..index].sum()
       == @amounts[..index].sum()

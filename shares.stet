@@ -193,6 +193,7 @@ fn apportion(amounts: [Int], total: Int, pixels: Size) -> List<Int> {
     if amount > 0 and wholes[i] == 0 { priorities[i] > total and spare > 0 }
   }
 
+  // A larger amount has more whole pixels, or else a better right to a spare one.
   prove every i in 0..amounts.size {
     every j in 0..amounts.size {
       if amounts[i] > amounts[j] {
@@ -205,6 +206,7 @@ fn apportion(amounts: [Int], total: Int, pixels: Size) -> List<Int> {
 
   hand_out(spare, priorities, edit sizes)
 
+  // Each size is its share rounded down, or up if that share isn't whole.
   prove every i, amount in amounts {
     wholes[i] >= 0 and is_fair(sizes[i], amount, total, pixels)
   } by {

@@ -20,10 +20,9 @@ proof fn gains_are_the_changes(wedge: Int, before: [Int], after: [Int], pixels: 
       + (behind.end - behind.start)
       + (ahead.end - ahead.start)
 
-  // The wedge is three runs: what it gained behind, what it kept, and what it gained ahead.
-  count_run(before, after, behind.start, behind.end, true)
-  count_run(before, after, behind.end, ahead.start, false)
-  count_run(before, after, ahead.start, ahead.end, true)
+  count_run(before, after, behind.start, behind.end, true)  // What the wedge gained behind.
+  count_run(before, after, behind.end, ahead.start, false)  // What it kept.
+  count_run(before, after, ahead.start, ahead.end, true)    // What it gained ahead.
 }
 
 // A run whose ranks all change owner adds its length to the count, and one where none do adds 0.

@@ -224,7 +224,9 @@ proof fn turning_reaches(
   spec spot = spot_at(offset, diameter)
   spec turns = turns_to(spot)
   spec back = turned(spot, (4 - turns) % 4)
-  prove spot.right != 0 or spot.up != 0
+  prove spot.right != 0 or spot.up != 0  // The center is in the hole.
+
+  // Any other pixel is one of the top right quarter's, turned.
   prove is_top_right(back) and back.is_pixel(diameter) and turned(back, turns) == spot
   spec first = Direction { right: i16(back.right), up: i16(back.up) }
   if quarter.find(first) is some(i) {
