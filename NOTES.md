@@ -1,44 +1,73 @@
 # Notes
 
 ## Open questions
-- **What if the remainder is itself below the visible minimum?** Widening it would exaggerate it,
-  so it stays within one pixel of its fair share. It always gets at least one pixel.
-- **How large is the visible minimum?** The caller sets it, in pixels. By default it's twice the
-  ring's thickness, which is a sliver about two pixels wide.
-- **Do the partly transparent pixels of the rim count?** Yes, each as one whole pixel, so that the
-  pixels that are shared out, painted and tapped are the same ones. So with a visible minimum of 1, a
-  category's only pixel can be 1/255 opaque, which nobody can see. The alternatives are to refuse so
-  low a minimum, or to count only the pixels that are mostly covered.
-- **What about a category whose refunds exceed its spending?** A ring can't show a negative share,
-  so the amounts are refused. The caller decides whether to pass 0 instead.
-- **What does a tap name on a remainder that's shrinking away?** Its label, with the members and the
-  amount that the new amounts give it. If it's leaving altogether, that's no members and 0, though
-  its pixels still show. Listing its old members would count money that now has its own slices.
+None.
 
 ## Rules that must always hold
-1. The slices add up to exactly the ring's pixel count, whenever anything was spent.
-2. Every slice is less than one pixel away from its fair share.
-3. No spending vanishes. A category has a slice of at least the visible minimum, or else it's
-   counted in the labeled remainder, which is then painted.
+A level is what the ring stands for: every category at depth 0, and one depth further, just the
+members of that level's remainder.
+
+1. At every depth, the slices add up to exactly the ring's pixel count, whenever anything was spent.
+2. Every slice is less than one pixel away from its fair share of its level.
+3. No spending vanishes. A category of the level has a slice of at least the visible minimum, or else
+   it's counted in the labeled remainder, which is then painted. An opened ring's amounts add up to
+   exactly the remainder that it opened.
 4. A slice for more money never has fewer pixels than a slice for less.
-5. A tap names the slice that's painted at that spot, even in the middle of an animation.
-6. `show` and each frame rewrite only the pixels that change owner. An animation never goes backward,
-   isn't stalled by new amounts, and ends on the same picture as painting its amounts from scratch.
+5. A tap names the slice that's painted at that spot, even if it's faded or in the middle of an
+   animation. So a tap on a slice's anchor names that slice, on every frame.
+6. Only the pixels whose owner or fading changes are rewritten. An animation never goes backward, and
+   isn't stalled by new amounts.
 7. Each slice is one wedge: the ring's pixels are ranked clockwise, each of them once.
 8. The legend and a tapped slice have the labels and amounts that were passed in.
 9. Nothing panics, unless the caller makes one of the mistakes that README.md lists.
+10. At rest, the picture depends only on the amounts, the depth and the selection.
+11. A screen that's kept up by flushing always matches the picture. A flush sends just the pixels
+    whose owner or fading differs from the last flush, or the whole ring if that one failed.
+12. A refusal gives its true reason and changes nothing.
 
 ## Other rules
+### Shares
 - Slices run clockwise from twelve o'clock in the order of the categories, with the remainder last.
 - A chart's categories are fixed. One with an amount of 0 has no slice, and isn't in the remainder.
+- Negative amounts are refused, as when refunds exceed spending. The caller may pass 0 instead.
+- The caller sets the visible minimum, which may be as low as 1 pixel. By default it's twice the
+  ring's thickness.
 - Even a single small category goes into the remainder.
+- A remainder that's itself below the visible minimum isn't widened, but gets at least one pixel.
 - Spare pixels go first to a remainder that would otherwise vanish, and then to the slices that lost
   the most by rounding down. The earlier slice wins a tie, so equal amounts may differ by a pixel.
+
+### The picture
 - If nothing was spent, the ring is painted in the empty color, and a tap on that names nothing.
   An animation from or to no spending shows part of the ring in that color.
 - Only the rims are smoothed. A pixel at a boundary has one owner, and only that owner's color.
+- A partly transparent pixel of the rim counts as one whole pixel.
 - During an animation, a tap goes by what's painted, but its numbers and the legend are already those
-  of the new amounts.
+  of the new amounts and depth. A category that's leaving has its amount and a size of 0, and a
+  remainder that's leaving has no members and 0.
 - An animation starts and ends gently. New amounts redirect it from where it is, at speed, so that the
   picture keeps up with amounts that change on every frame. If they lead to the boundaries that it's
   already moving to, it keeps its timing, unless the new duration is 0.
+
+### Selecting
+- One category or the remainder can be selected, if a slice of the legend holds it. That slice is
+  highlighted: a category's own if it has one, and the remainder while it's a member.
+- A selection ends for good once no slice holds it. Any change of depth ends a selection of the
+  remainder itself, even a change that new amounts force.
+- While a slice is highlighted, all others have a third of their opacity, rounded up. That includes
+  those that are leaving, even the selected category's own. The ring's empty part never fades.
+- Fading follows the legend at once. Selecting moves no boundary and changes no timing.
+
+### Opening the remainder
+- Opening shares the whole ring among the remainder's members, by the usual rules. It's refused if the
+  legend has no remainder, or no other slice. Closing goes back one level, and is refused at depth 0.
+- Both animate or redirect just as new amounts do.
+- New amounts keep the depth, and each level's members are worked out afresh. If they can't be opened
+  that far, the chart goes to the deepest level that they allow. Later amounts don't take it back.
+
+### Anchors
+- An anchor is a pixel that the slice has painted now, so a slice that's leaving has one, and one that
+  hasn't yet arrived has none. Nor has a category that doesn't exist, which isn't a refusal.
+- A slice's middle is midway between the rims, on the ray through its middle pixel, the earlier of
+  two. With at least twice the ring's thickness in pixels, its anchor is within two pixels of there.
+  A thinner slice's anchor is as near to there as its pixels allow.
