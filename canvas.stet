@@ -11,20 +11,28 @@ pub type Canvas {
   pub readonly ring: Ring,
   pub readonly colors: List<Color>,
   pub readonly edges: List<Int>,
+  pub readonly highlight: Int? = none,
   pub readonly picture: List<u32>,
 }
   claim @edges.size == @colors.size + 1 and covers(@edges, @ring.pixel_count())
   claim @picture.size == @ring.diameter * @ring.diameter
 
-  // Each of the ring's pixels has its owner's color, and the rest of the picture is clear.
+  // Each of the ring's pixels has its owner's color and fading, and the rest of the picture is
+  // clear.
   claim every offset, pixel in @picture {
     pixel
       == if @ring.rank_of(offset) is some(rank) {
-        @ring.tinted(rank, @colors[owner_of(@edges, rank)])
+        wedge = owner_of(@edges, rank)
+        @ring.tinted(rank, @colors[wedge], is_faded(wedge, @highlight, @colors.size))
       } else {
         0
       }
   }
+
+// While one wedge is highlighted the others fade, except for the last, which is the bare ring.
+fn is_faded(wedge: Int, highlight: Int?, wedge_count: Size) -> Bool {
+  highlight is some(bright) and wedge != bright and wedge != wedge_count - 1
+}
 
 // The wedge that's painted in column x and row y, or none if that's off the ring.
 pub spec fn Canvas.painter(self, x: Int, y: Int) -> Int? {
@@ -37,44 +45,54 @@ pub fn Canvas.new(take ring: Ring, take colors: List<Color>) -> Canvas {
   require colors.size > 0
 
   var picture = List.filled(ring.diameter * ring.diameter, u32(0))
-  ring.fill(0, ring.pixel_count(), colors[colors.size - 1], edit picture)
+  ring.fill(0, ring.pixel_count(), colors[colors.size - 1], is_faded: false, edit picture)
 
   var edges = List.filled(colors.size, 0)
   edges.push(ring.pixel_count())
   Canvas { ring, colors, edges, picture }
 }
 
-// Repaints each pixel that changes owner, once, and returns how many there were.
-pub fn Canvas.move_edges(edit self, edges: [Int]) -> Int {
+// Repaints each pixel whose owner or fading changes, once, and returns how many there were.
+pub fn Canvas.repaint(edit self, edges: [Int], highlight: Int?) -> Int {
   proved require edges.size == @edges.size, covers(edges, @ring.pixel_count())
-  claim @edges == edges and identical(@ring, old @ring) and @colors == old @colors
-  claim result == count_changes(old @edges, edges, @ring.pixel_count())
+  claim @edges == edges and @highlight == highlight
+  claim identical(@ring, old @ring) and @colors == old @colors
+  claim if highlight == old @highlight {
+    result == count_changes(old @edges, edges, @ring.pixel_count())
+  }
 
   // The picture's contents wouldn't show a pixel that's painted again in the same color.
-  claim before Ring.fill(_, start, end, _, _) {
-    every rank in start..end { changes_owner(old @edges, edges, rank) }
+  claim before Ring.fill(_, start, end, _, _, _) {
+    every rank in start..end {
+      changes_owner(old @edges, edges, rank)
+        or changes_fading(owner_of(edges, rank), old @highlight, highlight, edges.size - 1)
+    }
   }
 
   var repainted = 0
   for wedge, color in @colors {
-    invariant repainted == count_changes(@edges, edges, edges[wedge])
+    invariant highlight != @highlight or repainted == count_changes(@edges, edges, edges[wedge])
     invariant every offset, pixel in @picture {
       pixel
         == if @ring.rank_of(offset) is some(rank) and rank < edges[wedge] {
-          @ring.tinted(rank, @colors[owner_of(edges, rank)])
+          owner = owner_of(edges, rank)
+          @ring.tinted(rank, @colors[owner], is_faded(owner, highlight, @colors.size))
         } else {
           (old @picture)[offset]
         }
     }
 
-    [behind, ahead] = gains(wedge, @edges, edges)
+    fades = is_faded(wedge, highlight, @colors.size)
+    is_all_stale = changes_fading(wedge, @highlight, highlight, @colors.size)
+    [behind, ahead] = stale_runs(wedge, @edges, edges, is_all_stale)
     proof gains_are_the_changes(wedge, @edges, edges, @ring.pixel_count())
-    @ring.fill(behind.start, behind.end, color, edit @picture)
-    @ring.fill(ahead.start, ahead.end, color, edit @picture)
+    @ring.fill(behind.start, behind.end, color, fades, edit @picture)
+    @ring.fill(ahead.start, ahead.end, color, fades, edit @picture)
     repainted += (behind.end - behind.start) + (ahead.end - ahead.start)
   }
 
   @edges.copy_from(edges)
+  @highlight = highlight
   repainted
 }
 
@@ -89,12 +107,19 @@ pub fn Canvas.wedge_at(self, x: Int, y: Int) -> Int? {
   @edges.partition_point(edge => edge <= rank) - 1
 }
 
-// Calls `put(x, y, pixel)` for each pixel that had another owner, or none, under the earlier edges.
-pub fn Canvas.each_change_since<E>(self, earlier: [Int], put: fn(Int, Int, u32) fails E) fails E {
+// Calls `put(x, y, pixel)` for each pixel that had another owner, or none, under the earlier edges,
+// or that was faded differently under the earlier highlight.
+pub fn Canvas.each_change_since<E>(
+  self,
+  earlier: [Int],
+  earlier_highlight: Int?,
+  put: fn(Int, Int, u32) fails E,
+) fails E {
   proved require earlier.size == @edges.size
 
   for wedge in 0..@colors.size {
-    for run in gains(wedge, earlier, @edges) {
+    is_all_stale = changes_fading(wedge, earlier_highlight, @highlight, @colors.size)
+    for run in stale_runs(wedge, earlier, @edges, is_all_stale) {
       for rank in run.start..run.end {
         (x, y, pixel) = @pixel_of(rank)
         put(x, y, pixel)
@@ -114,14 +139,19 @@ fn Canvas.pixel_of(self, rank: Int) -> (Int, Int, u32) {
 // The ranks from `start` up to `end`.
 type Run { start: Int, end: Int }
 
-// The ranks that a wedge owns after a move but didn't before it. There's a run on each side of
-// where it was, and either may be empty.
-fn gains(wedge: Int, before: [Int], after: [Int]) -> [Run; 2] {
+fn changes_fading(wedge: Int, before: Int?, after: Int?, wedge_count: Size) -> Bool {
+  is_faded(wedge, before, wedge_count) != is_faded(wedge, after, wedge_count)
+}
+
+// The ranks of a wedge that need painting after a move. Unless they all do, it's those that the
+// wedge gained. There's a run on each side of where it was, and either may be empty.
+fn stale_runs(wedge: Int, before: [Int], after: [Int], is_all_stale: Bool) -> [Run; 2] {
   proved require 0 <= wedge < after.size - 1,
     before.size == after.size,
     after[wedge] <= after[wedge + 1]
 
   (start, end) = (after[wedge], after[wedge + 1])
+  if is_all_stale { return [Run { start, end }, Run { start: end, end }] }
   [
     Run { start, end: before[wedge].clamp(start, end) },
     Run { start: before[wedge + 1].clamp(start, end), end },

@@ -8,7 +8,7 @@ fn edges_at(cuts: [u8; 3], canvas: Canvas) -> List<Int> {
 
 test "wedges are painted clockwise, with their coverage as alpha" {
   var canvas = Canvas.new(Ring.new(3, 1), [0xaa, 0xbb])
-  expect canvas.move_edges([0, 3, 8]) == 3
+  expect canvas.repaint([0, 3, 8], none) == 3
   expect canvas.picture[0..3] == [0xaa00_00bb, 0xff00_00aa, 0xaa00_00aa]
   expect canvas.picture[3..6] == [0xff00_00bb, 0x0000_0000, 0xff00_00aa]
   expect canvas.picture[6..9] == [0xaa00_00bb, 0xff00_00bb, 0xaa00_00bb]
@@ -19,7 +19,7 @@ test "after any moves, each pixel is painted by the wedge found there" (moves: L
   var canvas = four_wedges(diameter)
   for cuts in moves {
     edges = edges_at(cuts, canvas)
-    _ = canvas.move_edges(edges)
+    _ = canvas.repaint(edges, none)
     for offset, pixel in canvas.picture {
       painter: Int? = if pixel == 0 { none } else { Int(pixel & 0xff) - 1 }
       expect canvas.wedge_at(offset % diameter, offset / diameter) == painter
@@ -34,12 +34,40 @@ test "after any moves, each pixel is painted by the wedge found there" (moves: L
 
 test "a move writes exactly the pixels that change owner" (from: [u8; 3], to: [u8; 3]) {
   var canvas = four_wedges(12), expected = four_wedges(12)
-  _ = canvas.move_edges(edges_at(from, canvas))
-  _ = expected.move_edges(edges_at(to, canvas))
+  _ = canvas.repaint(edges_at(from, canvas), none)
+  _ = expected.repaint(edges_at(to, canvas), none)
 
   // On a wiped picture, even a write of the color that was already there shows.
   before = replace(edit canvas.picture, List.filled(12 * 12, u32(0)))
-  repainted = canvas.move_edges(expected.edges)
+  repainted = canvas.repaint(expected.edges, none)
+  for offset, after in expected.picture {
+    expect canvas.picture[offset] == if after == before[offset] { 0 } else { after }
+  }
+
+  expect repainted == canvas.picture.count(pixel => pixel != 0)
+}
+
+test "a highlight fades every other wedge but the last" {
+  var canvas = Canvas.new(Ring.new(3, 1), [0xaa, 0xbb, 0xcc])
+  _ = canvas.repaint([0, 3, 6, 8], none)
+  expect canvas.repaint([0, 3, 6, 8], 1) == 3
+  expect canvas.picture[0..3] == [0xaa00_00cc, 0x5500_00aa, 0x3900_00aa]
+  expect canvas.picture[3..6] == [0xff00_00cc, 0x0000_0000, 0x5500_00aa]
+  expect canvas.picture[6..9] == [0xaa00_00bb, 0xff00_00bb, 0xaa00_00bb]
+}
+
+type Highlight = Int where 0 <= it <= 2
+
+test "a move with a new highlight writes exactly the pixels whose owner or fading changes" (
+  from: ([u8; 3], Highlight?),
+  to: ([u8; 3], Highlight?),
+) {
+  var canvas = four_wedges(12), expected = four_wedges(12)
+  _ = canvas.repaint(edges_at(from.0, canvas), from.1)
+  _ = expected.repaint(edges_at(to.0, canvas), to.1)
+
+  before = replace(edit canvas.picture, List.filled(12 * 12, u32(0)))
+  repainted = canvas.repaint(expected.edges, to.1)
   for offset, after in expected.picture {
     expect canvas.picture[offset] == if after == before[offset] { 0 } else { after }
   }

@@ -111,13 +111,20 @@ internal fn Ring.offset(self, rank: Int) -> Int {
 }
 
 // Paints the ranks from `start` up to `end`, and no other pixels.
-internal fn Ring.fill(self, start: Int, end: Int, color: Color, edit picture: [u32]) {
+internal fn Ring.fill(
+  self,
+  start: Int,
+  end: Int,
+  color: Color,
+  is_faded: Bool,
+  edit picture: [u32],
+) {
   require 0 <= start <= end <= @pixel_count()
   proved require picture.size == @diameter * @diameter
   claim every offset, pixel in picture {
     pixel
       == if @rank_of(offset) is some(rank) and start <= rank < end {
-        @tinted(rank, color)
+        @tinted(rank, color, is_faded)
       } else {
         (old picture)[offset]
       }
@@ -127,13 +134,14 @@ internal fn Ring.fill(self, start: Int, end: Int, color: Color, edit picture: [u
     invariant every offset in 0..picture.size {
       picture[offset]
         == if @rank_of(offset) is some(rank) and start <= rank < start + done {
-          @tinted(rank, color)
+          @tinted(rank, color, is_faded)
         } else {
           (old picture)[offset]
         }
     }
 
-    picture[pixel & offset_mask] = (pixel & ~offset_mask) | color
+    alpha = if is_faded { (((pixel >> 24) + 2) / 3) << 24 } else { pixel & ~offset_mask }
+    picture[pixel & offset_mask] = alpha | color
   }
 }
 
@@ -152,14 +160,16 @@ internal spec fn Ring.rank_of(self, offset: Int) -> Int? {
   @ranked.find_where(pixel => (pixel & offset_mask) == offset)
 }
 
-// What the picture holds when the pixel of this rank has this color.
-internal spec fn Ring.tinted(self, rank: Int, color: Color) -> u32 {
+// What the picture holds when the pixel of this rank has this color. If it's faded, it has a third
+// of its opacity, rounded up.
+internal spec fn Ring.tinted(self, rank: Int, color: Color, is_faded: Bool) -> u32 {
   opaque
 
   require 0 <= rank < @ranked.size
   claim (result & 0xff_ffff) == color and (result >> 24) > 0
 
-  (@ranked[rank] & 0xff00_0000) | color
+  opacity = @ranked[rank] >> 24
+  ((if is_faded { opacity.ceil_div(3) } else { opacity }) << 24) | color
 }
 
 // Whether the pixel in column x and row y is in the picture and between the rims.

@@ -150,8 +150,8 @@ pub fn Chart.show(edit self, amounts: [Int]) fails BadAmounts {
     identical(self, old self)
   }
 
-  claim Canvas.move_edges.calls.size <= 1
-  claim never uses Ring.fill except [Canvas.move_edges]
+  claim Canvas.repaint.calls.size <= 1
+  claim never uses Ring.fill except [Canvas.repaint]
 
   @animate_to(amounts, 0s)
 }
@@ -180,8 +180,8 @@ pub fn Chart.animate_to(edit self, amounts: [Int], duration: Duration = 400ms) f
   }
 
   // Even painting at once is one move, which paints only the pixels that change owner.
-  claim Canvas.move_edges.calls.size <= 1
-  claim never uses Ring.fill except [Canvas.move_edges]
+  claim Canvas.repaint.calls.size <= 1
+  claim never uses Ring.fill except [Canvas.repaint]
 
   pixels = @pixel_count()
   @shares = share_out(amounts, pixels, @visible_minimum)
@@ -189,7 +189,7 @@ pub fn Chart.animate_to(edit self, amounts: [Int], duration: Duration = 400ms) f
   to = edges_of(@shares.sizes, pixels)
   if duration == 0s or to == @canvas.edges {
     @animation = none
-    _ = @canvas.move_edges(to)
+    _ = @canvas.repaint(to, none)
     return
   }
 
@@ -208,8 +208,8 @@ pub fn Chart.advance(edit self, elapsed: Duration) -> Int {
   claim result == count_changes(old @canvas.edges, @canvas.edges, @pixel_count())
 
   // One move paints the frame, and a move paints only the pixels that change owner.
-  claim Canvas.move_edges.calls.size <= 1
-  claim never uses Ring.fill except [Canvas.move_edges]
+  claim Canvas.repaint.calls.size <= 1
+  claim never uses Ring.fill except [Canvas.repaint]
 
   // No boundary goes backward, or past its new place.
   claim if old @animation is some(running) {
@@ -236,7 +236,7 @@ pub fn Chart.advance(edit self, elapsed: Duration) -> Int {
     progress,
   )
   if progress == finished { @animation = none }
-  @canvas.move_edges(edges)
+  @canvas.repaint(edges, @canvas.highlight)
 }
 
 // However two charts got to the same amounts, by `show` or by any animations, they look the same.
@@ -264,7 +264,7 @@ pub fn Chart.picture(self) -> [u32] { @canvas.picture }
 pub fn Chart.flush<E>(edit self, put: fn(Int, Int, u32) fails E) fails E {
   claim identical(self, Chart { ..old self, flushed_edges: @flushed_edges })
 
-  @canvas.each_change_since(@flushed_edges, put) catch failure {
+  @canvas.each_change_since(@flushed_edges, none, put) catch failure {
     @flushed_edges.fill(0)
     fail failure
   }

@@ -7,10 +7,11 @@ proof fn gains_are_the_changes(wedge: Int, before: [Int], after: [Int], pixels: 
     before.size == after.size,
     0 <= wedge < after.size - 1
 
-  require pixels <= Int.max_value(), after.size <= 1 << 48  // `gains` is code, which has limits.
+  // `stale_runs` is code, which has limits.
+  require pixels <= Int.max_value(), after.size <= 1 << 48
 
-  spec behind = gains(wedge, before, after)[0]
-  spec ahead = gains(wedge, before, after)[1]
+  spec behind = stale_runs(wedge, before, after, false)[0]
+  spec ahead = stale_runs(wedge, before, after, false)[1]
   claim every rank in after[wedge]..after[wedge + 1] {
     changes_owner(before, after, rank) == (rank < behind.end or rank >= ahead.start)
   }
