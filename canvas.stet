@@ -96,6 +96,10 @@ pub fn Canvas.repaint(edit self, edges: [Int], highlight: Int?) -> Int {
   repainted
 }
 
+pub fn Canvas.set_highlight(edit self, highlight: Int?) {
+  if highlight != @highlight { _ = @repaint(@edges, highlight) }
+}
+
 // Returns the wedge that owns the pixel in column x and row y, or none if it's off the ring.
 pub fn Canvas.wedge_at(self, x: Int, y: Int) -> Int? {
   claim result == @painter(x, y) and (result is not none) == @ring.has_pixel(x, y)

@@ -2,7 +2,7 @@
 //
 // Make a `Ring` for the size that you want and a `Chart` for your categories. Give the chart its
 // amounts with `show`, or with `animate_to` and then `advance` on each frame. Put its `picture` on
-// the screen, and pass taps to `slice_at`.
+// the screen, and pass taps to `slice_at`. Then `select` what was tapped.
 
 pub module
 
@@ -16,6 +16,7 @@ import ./layout {
   ease_never_goes_back, edges_never_go_back, wedge_owns_its_width, width,
 }
 import ./ring as rings
+import ./selection as selecting { holder_of, why_not_held }
 import ./shares as sharing { Shares, is_fair, is_too_small, share_out }
 
 part proofs/ringchart
@@ -24,6 +25,8 @@ pub type Ring = rings.Ring
 pub type Color = rings.Color
 pub type BadShape = rings.BadShape
 pub type BadAmounts = sharing.BadAmounts
+pub type Target = selecting.Target
+pub type BadSelection = selecting.BadSelection
 
 pub data Category { label: Text, color: Color }
 
@@ -46,6 +49,22 @@ pub type Owner = category(Int) | remainder(List<Int>)
 // During an animation, the numbers here are already those of the amounts that it's moving to.
 pub data Slice { owner: Owner, label: Text, color: Color, amount: Int, pixel_count: Int }
 
+// What to pass to `select` for this slice.
+pub fn Slice.target(self) -> Target {
+  match @owner {
+    :category(index) => :category(index)
+    :remainder(_) => :remainder
+  }
+}
+
+// Whether the target is this slice, or one of its members.
+spec fn Slice.holds(self, target: Target) -> Bool {
+  match @owner {
+    :category(own) => target is :category(index) and index == own
+    :remainder(members) => if target is :category(index) { members.has(index) } else { true }
+  }
+}
+
 // The canvas has a wedge for each category, then one for the remainder, and last one for the empty
 // ring. A wedge that isn't needed has no pixels.
 pub type Chart {
@@ -56,9 +75,11 @@ pub type Chart {
   shares: Shares,
   canvas: Canvas,
   animation: Animation? = none,
+  selection: Target? = none,
 
   // The edges at the last flush. They start as zeros, so that every pixel counts as changed.
   flushed_edges: List<Int>,
+  flushed_highlight: Int? = none,
 }
   claim @amounts.size == @categories.size and @flushed_edges.size == @canvas.edges.size
   claim @shares.sizes.size == @categories.size + 1 and @canvas.colors.size == @categories.size + 2
@@ -81,9 +102,21 @@ pub type Chart {
     @canvas.edges == between(from, to, ease(elapsed, duration, start))
   }
 
+  // A slice holds whatever is selected, and that's the one that's painted as highlighted.
+  claim if @selection is some(target) {
+    @is_held(target) and @canvas.highlight == @holder(target)
+  } else {
+    @canvas.highlight is none
+  }
+
   // Only `show` and `animate_to` change the amounts, and nothing changes what it was made with.
   claim every method except [show, animate_to] { @amounts == old @amounts }
   claim every method { is_made_alike(self, old self) }
+
+  // A selection lasts for as long as a slice holds it, and never comes back.
+  claim every pub method except [select, clear_selection] {
+    @selection == if old @selection is some(target) and @is_held(target) { target } else { none }
+  }
 
 spec fn is_made_alike(a: Chart, b: Chart) -> Bool {
   identical(a.canvas.ring, b.canvas.ring)
@@ -179,7 +212,7 @@ pub fn Chart.animate_to(edit self, amounts: [Int], duration: Duration = 400ms) f
     }
   }
 
-  // Even painting at once is one move, which paints only the pixels that change owner.
+  // Even painting at once is one move, which paints only the pixels whose owner or fading changes.
   claim Canvas.repaint.calls.size <= 1
   claim never uses Ring.fill except [Canvas.repaint]
 
@@ -187,11 +220,20 @@ pub fn Chart.animate_to(edit self, amounts: [Int], duration: Duration = 400ms) f
   @shares = share_out(amounts, pixels, @visible_minimum)
   @amounts.copy_from(amounts)
   to = edges_of(@shares.sizes, pixels)
+  highlight = if @selection is some(target) {
+    holder_of(target, @amounts, @shares.sizes)
+  } else {
+    none
+  }
+
+  if highlight is none { @selection = none }
   if duration == 0s or to == @canvas.edges {
     @animation = none
-    _ = @canvas.repaint(to, none)
+    _ = @canvas.repaint(to, highlight)
     return
   }
+
+  @canvas.set_highlight(highlight)
 
   // Starting over would stall a caller that passes the same amounts on every frame.
   if @animation is some(running) and running.to == to { return }
@@ -239,9 +281,60 @@ pub fn Chart.advance(edit self, elapsed: Duration) -> Int {
   @canvas.repaint(edges, @canvas.highlight)
 }
 
-// However two charts got to the same amounts, by `show` or by any animations, they look the same.
+// Highlights the slice that holds the target, by fading all of the others. The selection follows a
+// category into the remainder and out of it, and ends once no slice holds it.
+pub fn Chart.select(edit self, target: Target) fails BadSelection {
+  claim succeeds == (old self).is_held(target)
+  claim if fails reason {
+    identical(self, old self) and match reason {
+      :no_such_category(index) => target == :category(index) and @categories.get(index) is none
+      :not_in_legend(index) => target == :category(index) and @categories.get(index) is not none
+      :no_remainder => target is :remainder
+    }
+  }
+
+  // It moves no boundary and changes no timing.
+  claim if succeeds {
+    identical(self, Chart { ..old self, selection: target, canvas: @canvas })
+  }
+
+  claim @canvas.edges == old @canvas.edges
+  claim Canvas.repaint.calls.size <= 1
+  claim never uses Ring.fill except [Canvas.repaint]
+
+  wedge =
+    holder_of(target, @amounts, @shares.sizes) else fail why_not_held(target, @categories.size)
+  @selection = target
+  @canvas.set_highlight(wedge)
+}
+
+pub fn Chart.clear_selection(edit self) {
+  claim identical(self, Chart { ..old self, selection: none, canvas: @canvas })
+  claim @canvas.edges == old @canvas.edges
+  claim Canvas.repaint.calls.size <= 1
+  claim never uses Ring.fill except [Canvas.repaint]
+
+  @selection = none
+  @canvas.set_highlight(none)
+}
+
+// The slice of the legend that holds the selection, or none if nothing is selected.
+pub fn Chart.highlighted(self) -> Slice? {
+  claim (result is none) == (@selection is none)
+  claim if result is some(slice) and @selection is some(target) {
+    slice.holds(target) and @is_accurate(slice) and slice.pixel_count > 0
+  }
+
+  claim if result is some(slice) { @canvas.highlight == @wedge_of(slice) }
+
+  @slice(try @canvas.highlight)
+}
+
+// However two charts got to the same amounts and selection, they look the same once they're at
+// rest.
 pub proof fn history_leaves_no_trace(a: Chart, b: Chart) {
   require is_made_alike(a, b), a.amounts == b.amounts, not a.is_animating(), not b.is_animating()
+  require a.selection == b.selection
   claim a.picture() == b.picture()
 
   sizes_fix_the_edges(a.canvas.edges, b.canvas.edges, a.shares.sizes, a.pixel_count())
@@ -259,12 +352,16 @@ pub fn Chart.pixel_count(self) -> Size { @canvas.ring.pixel_count() }
 pub fn Chart.picture(self) -> [u32] { @canvas.picture }
 
 // Keeps a surface of your own up to date, without copying the whole picture. It calls
-// `put(x, y, pixel)` for each pixel whose owner has changed since the last flush, or the first
-// time, for all of the ring's. If `put` fails, the next flush sends the whole ring again.
+// `put(x, y, pixel)` for each pixel whose owner or fading differs from the last flush, or the
+// first time, for all of the ring's. If `put` fails, the next flush sends the whole ring again.
 pub fn Chart.flush<E>(edit self, put: fn(Int, Int, u32) fails E) fails E {
-  claim identical(self, Chart { ..old self, flushed_edges: @flushed_edges })
+  claim identical(self, Chart {
+    ..old self,
+    flushed_edges: @flushed_edges,
+    flushed_highlight: @flushed_highlight,
+  })
 
-  @canvas.each_change_since(@flushed_edges, none, put) catch failure {
+  @canvas.each_change_since(@flushed_edges, @flushed_highlight, put) catch failure {
     @flushed_edges.fill(0)
     fail failure
   }
@@ -273,7 +370,10 @@ pub fn Chart.flush<E>(edit self, put: fn(Int, Int, u32) fails E) fails E {
 }
 
 // It's apart from `flush`, since claims can't rule out a panic in a generic function.
-fn Chart.mark_flushed(edit self) { @flushed_edges.copy_from(@canvas.edges) }
+fn Chart.mark_flushed(edit self) {
+  @flushed_edges.copy_from(@canvas.edges)
+  @flushed_highlight = @canvas.highlight
+}
 
 // Blends one of the picture's pixels over a background, for a surface that has no alpha.
 pub fn blend(pixel: u32, background: Color) -> Color {
@@ -377,6 +477,19 @@ spec fn Chart.is_due(self, wedge: Int) -> Bool {
   } else {
     any index in 0..@amounts.size { @is_combined(index) }
   }
+}
+
+// Whether a slice of the legend holds the target.
+spec fn Chart.is_held(self, target: Target) -> Bool {
+  match target {
+    :category(index) => @amounts.get(index) is some(amount) and amount > 0
+    :remainder => @is_due(@categories.size)
+  }
+}
+
+// The wedge of that slice.
+spec fn Chart.holder(self, target: Target) -> Int {
+  if target is :category(index) and not @is_combined(index) { index } else { @categories.size }
 }
 
 spec fn Chart.wedge_of(self, slice: Slice) -> Int {

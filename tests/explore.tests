@@ -1,0 +1,116 @@
+// Selecting, opening and anchors, as an app sees them.
+import ringchart { Category, Chart, Options, Ring, Slice, Target }
+
+const labels: List<Text> = ["Rent", "Food", "Travel", "Coffee", "Music", "Stamps"]
+const spending: List<Int> = [145_000, 52_340, 18_800, 1_850, 999, 20]
+
+const rent: Target = :category(0)
+const food: Target = :category(1)
+const travel: Target = :category(2)
+const coffee: Target = :category(3)
+const stamps: Target = :category(5)
+
+fn flushed_chart() -> Chart {
+  categories = List.filled_by(labels.size, i => Category { label: labels[i], color: u32(i + 1) })
+  var chart = Chart.new(Ring.new(64, 10), categories)
+  chart.show(spending)
+  expect count_flushed(edit chart) == 1864
+  expect sizes(chart) == "Rent 1234, Food 446, Travel 160, Other 24"
+  chart
+}
+
+fn count_flushed(edit chart: Chart) -> Int {
+  var sent = 0
+  chart.flush((_, _, _) => { sent += 1 })
+  sent
+}
+
+fn sizes(chart: Chart) -> Text {
+  chart.slices().map(slice => "{slice.label} {slice.pixel_count}").join(", ")
+}
+
+fn pixel_at(chart: Chart, x: Int, y: Int) -> u32 { chart.picture()[y * 64 + x] }
+
+test "selecting fades the other slices, and a flush sends only what differs" {
+  var chart = flushed_chart()
+  start = copy chart
+  chart.select(food)
+  expect chart.highlighted() == chart.slices()[1]
+  expect pixel_at(start, 58, 32) == 0xff00_0001 and pixel_at(chart, 58, 32) == 0x5500_0001
+  expect chart.slice_at(58, 32)?.label == "Rent"
+  expect pixel_at(chart, 5, 30) == pixel_at(start, 5, 30)
+  expect count_flushed(edit chart) == 1418
+
+  chart.select(travel)
+  expect count_flushed(edit chart) == 606
+
+  chart.select(rent)
+  chart.select(travel)
+  expect count_flushed(edit chart) == 0
+
+  chart.clear_selection()
+  expect count_flushed(edit chart) == 1704
+  expect chart.picture() == start.picture() and chart.highlighted() is none
+}
+
+test "a tapped slice can be selected" {
+  var chart = flushed_chart()
+  (x, y) = each((58, 32), (31, 0))
+  tapped = chart.slice_at(x, y) else panic("a slice should be painted there")
+  chart.select(tapped.target())
+  expect chart.highlighted() == tapped
+}
+
+test "a selection follows its category into the remainder and out, and ends for good at 0" {
+  var chart = flushed_chart()
+  chart.select(travel)
+  chart.show([145_000, 52_340, 900, 1_850, 999, 20])
+  expect chart.highlighted() is some(Slice { label: "Other", amount: 3769, pixel_count: 35, .. })
+  chart.show(spending)
+  expect chart.highlighted()?.label == "Travel"
+
+  chart.show([145_000, 52_340, 0, 1_850, 999, 20])
+  expect chart.highlighted() is none
+  chart.show(spending)
+  expect chart.highlighted() is none and chart.picture() == flushed_chart().picture()
+}
+
+test "a refused selection says why, and leaves the old one" {
+  var chart = flushed_chart()
+  chart.show([145_000, 52_340, 18_800, 0, 0, 0])
+  chart.select(food)
+  before = copy chart
+  expect chart.select(coffee) fails :not_in_legend(3)
+  expect chart.select(:remainder) fails :no_remainder
+  expect chart.select(:category(6)) fails :no_such_category(6)
+  expect chart.select(:category(-1)) fails :no_such_category(-1)
+  expect chart.highlighted()?.label == "Food" and chart.picture() == before.picture()
+}
+
+test "fading follows the legend before any frame" {
+  var chart = flushed_chart()
+  chart.select(travel)
+  chart.animate_to([145_000, 52_340, 900, 1_850, 999, 20])
+  expect chart.slice_at(22, 6)?.label == "Travel" and (pixel_at(chart, 22, 6) >> 24) == 85
+  expect chart.slice_at(31, 5)?.label == "Other" and (pixel_at(chart, 31, 5) >> 24) == 255
+}
+
+test "a selection ends even if the new amounts move no boundary" {
+  var chart = flushed_chart()
+  chart.select(stamps)
+  chart.animate_to([100_000, 52_340, 18_800, 1_500, 999, 20], each(0s, 400ms))
+  before = sizes(chart)
+  chart.animate_to([100_000, 52_340, 18_800, 1_500, 1_019, 0])
+  expect sizes(chart) == before
+  expect chart.highlighted() is none and (pixel_at(chart, 58, 32) >> 24) == 255
+}
+
+test "the empty part of a ring that's filling doesn't fade" {
+  var chart = flushed_chart()
+  chart.show([0; 6])
+  chart.animate_to(spending)
+  _ = chart.advance(200ms)
+  chart.select(food)
+  expect pixel_at(chart, 58, 32) == 0x5500_0001
+  expect pixel_at(chart, 5, 30) == (0xff00_0000 | Options {}.empty_color)
+}
