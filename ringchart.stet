@@ -2,7 +2,7 @@
 //
 // Make a `Ring` for the size that you want and a `Chart` for your categories. Give the chart its
 // amounts with `show`, or with `animate_to` and then `advance` on each frame. Put its `picture` on
-// the screen, and pass taps to `slice_at`. Then `select` what was tapped.
+// the screen, and pass taps to `slice_at`. Then `select` what was tapped, or `open_remainder`.
 
 pub module
 
@@ -15,6 +15,7 @@ import ./layout {
   Start, between, count_changes, count_owned, covers, ease, edges_of, finished, is_on_the_way,
   ease_never_goes_back, edges_never_go_back, wedge_owns_its_width, width,
 }
+import ./levels { Level, can_open, descend }
 import ./ring as rings
 import ./selection as selecting { holder_of, why_not_held }
 import ./shares as sharing { Shares, is_fair, is_too_small, share_out }
@@ -27,6 +28,23 @@ pub type BadShape = rings.BadShape
 pub type BadAmounts = sharing.BadAmounts
 pub type Target = selecting.Target
 pub type BadSelection = selecting.BadSelection
+
+pub type CannotOpen = no_remainder | only_slice
+
+CannotOpen is Shown {
+  fn text(self) -> Text {
+    match self {
+      :no_remainder => "there's no remainder to open"
+      :only_slice => "the remainder is the only slice, so opening it would show nothing new"
+    }
+  }
+}
+
+pub data NothingOpen {}
+
+NothingOpen is Shown {
+  fn text(self) -> Text { "there's no open remainder to close" }
+}
 
 pub data Category { label: Text, color: Color }
 
@@ -72,6 +90,7 @@ pub type Chart {
   remainder: Category,
   visible_minimum: VisibleMinimum,
   amounts: List<Int>,
+  level: Level,
   shares: Shares,
   canvas: Canvas,
   animation: Animation? = none,
@@ -83,7 +102,9 @@ pub type Chart {
 }
   claim @amounts.size == @categories.size and @flushed_edges.size == @canvas.edges.size
   claim @shares.sizes.size == @categories.size + 1 and @canvas.colors.size == @categories.size + 2
-  claim @shares == share_out(@amounts, @canvas.ring.pixel_count(), @visible_minimum)
+  claim @level.is_part_of(@amounts)
+  claim @level.comes_from(@amounts, @canvas.ring.pixel_count(), @visible_minimum)
+  claim @shares == share_out(@level.amounts, @canvas.ring.pixel_count(), @visible_minimum)
   claim every wedge, category in @categories { @canvas.colors[wedge] == category.color }
   claim @canvas.colors[@categories.size] == @remainder.color
 
@@ -110,12 +131,25 @@ pub type Chart {
   }
 
   // Only `show` and `animate_to` change the amounts, and nothing changes what it was made with.
-  claim every method except [show, animate_to] { @amounts == old @amounts }
+  claim every method except [show, animate_to, move_to] { @amounts == old @amounts }
   claim every method { is_made_alike(self, old self) }
 
-  // A selection lasts for as long as a slice holds it, and never comes back.
+  // Selecting, frames and flushes leave the depth alone.
+  claim every method except [show, animate_to, open_remainder, close_remainder, move_to] {
+    @level == old @level
+  }
+
+  // A selection lasts for as long as a slice holds it, and never comes back. One of the remainder
+  // itself also ends with any change of depth.
   claim every pub method except [select, clear_selection] {
-    @selection == if old @selection is some(target) and @is_held(target) { target } else { none }
+    @selection
+      == if old @selection is some(target)
+          and @is_held(target)
+          and (target is :category(_) or @level.depth == old @level.depth) {
+            target
+          } else {
+            none
+          }
   }
 
 spec fn is_made_alike(a: Chart, b: Chart) -> Bool {
@@ -153,6 +187,7 @@ pub fn Chart.new(
   claim result.remainder == options.remainder and result.empty_color() == options.empty_color
   claim result.visible_minimum == (options.visible_minimum else (2 * ring.thickness))
   claim result.amounts.all(amount => amount == 0) and not result.is_animating()
+  claim result.depth() == 0 and result.selection is none
 
   colors =
     categories.map(category => category.color) + [options.remainder.color, options.empty_color]
@@ -164,21 +199,25 @@ pub fn Chart.new(
     remainder: options.remainder,
     visible_minimum,
     amounts,
+    level: Level { depth: 0, amounts, total: 0 },
     shares,
     flushed_edges: List.filled(colors.size + 1, 0),
     canvas: Canvas.new(ring, colors),
   }
 }
 
-// Paints new amounts at once. There's one for each category, in any whole unit, such as cents. If
-// they're refused, the chart stays as it was.
+// Paints new amounts at once. There's one for each category, in any whole unit, such as cents. They
+// keep the depth, or as much of it as they allow. If they're refused, the chart stays as it was.
 pub fn Chart.show(edit self, amounts: [Int]) fails BadAmounts {
   require amounts.size == @category_count()
   claim succeeds == (amounts.all(amount => amount >= 0) and amounts.sum() <= Int.max_value())
   claim if fails reason { reason.is_true_of(amounts) }
-  claim if succeeds { @amounts == amounts and not @is_animating() }
   claim if succeeds {
-    has_sizes(@canvas.edges, share_out(amounts, @pixel_count(), @visible_minimum).sizes)
+    @amounts == amounts and @is_opened_toward(old @level.depth) and not @is_animating()
+  }
+
+  claim if succeeds {
+    has_sizes(@canvas.edges, share_out(@level.amounts, @pixel_count(), @visible_minimum).sizes)
   } else {
     identical(self, old self)
   }
@@ -195,38 +234,90 @@ pub fn Chart.show(edit self, amounts: [Int]) fails BadAmounts {
 pub fn Chart.animate_to(edit self, amounts: [Int], duration: Duration = 400ms) fails BadAmounts {
   require amounts.size == @category_count(), duration >= 0s
   claim succeeds == (amounts.all(amount => amount >= 0) and amounts.sum() <= Int.max_value())
-  claim if fails reason { reason.is_true_of(amounts) }
-  claim if succeeds {
-    @amounts == amounts and @shares == share_out(amounts, @pixel_count(), @visible_minimum)
-  }
-
-  claim if fails { identical(self, old self) }
-
-  // Nothing jumps. It starts from what's painted, unless it's already on its way there.
-  claim if duration > 0s { @canvas.edges == old @canvas.edges }
-  claim if succeeds and @animation is some(started) {
-    if old @animation is some(running) and running.to == started.to {
-      started == running
-    } else {
-      started.from == @canvas.edges and started.duration == duration and started.elapsed == 0s
-    }
-  }
+  claim if fails reason { reason.is_true_of(amounts) and identical(self, old self) }
+  claim if succeeds { @amounts == amounts and @is_opened_toward(old @level.depth) }
+  claim if succeeds { @sets_off_from(old self, duration) }
 
   // Even painting at once is one move, which paints only the pixels whose owner or fading changes.
   claim Canvas.repaint.calls.size <= 1
   claim never uses Ring.fill except [Canvas.repaint]
 
+  @move_to(amounts, @level.depth, duration)
+}
+
+// Shares the whole ring among the remainder's members, and animates as `animate_to` does. Members
+// that are still too small form a new remainder, which can be opened in turn.
+pub fn Chart.open_remainder(edit self, duration: Duration = 400ms) fails CannotOpen {
+  require duration >= 0s
+  spec had_remainder = (old self).is_due((old @categories).size)
+  spec had_others = any index in 0..(old @categories).size { (old self).is_due(index) }
+  claim succeeds == (had_remainder and had_others)
+  claim if fails reason {
+    (reason is :only_slice) == had_remainder and identical(self, old self)
+  }
+
+  claim if succeeds {
+    @depth() == (old self).depth() + 1 and @sets_off_from(old self, duration)
+  }
+
+  // The ring now stands for the remainder's members and nobody else, and for exactly its money.
+  claim if succeeds {
+    every index, amount in @amounts {
+      @level.amounts[index] == if (old self).is_combined(index) { amount } else { 0 }
+    }
+  }
+
+  claim if succeeds { @total() == (old self).slice(@categories.size).amount }
+  claim Canvas.repaint.calls.size <= 1
+  claim never uses Ring.fill except [Canvas.repaint]
+
+  combined = @shares.amounts[@categories.size]
+  if combined == 0 { fail :no_remainder }
+  if combined == @level.total { fail :only_slice }
+  @move_to(@amounts, @level.depth + 1, duration) catch _ { never }
+}
+
+// Goes back one level, and animates as `animate_to` does.
+pub fn Chart.close_remainder(edit self, duration: Duration = 400ms) fails NothingOpen {
+  require duration >= 0s
+  claim succeeds == ((old self).depth() > 0)
+  claim if fails { identical(self, old self) }
+  claim if succeeds {
+    @depth() == (old self).depth() - 1 and @sets_off_from(old self, duration)
+  }
+
+  claim Canvas.repaint.calls.size <= 1
+  claim never uses Ring.fill except [Canvas.repaint]
+
+  if @level.depth == 0 { fail NothingOpen {} }
+  @move_to(@amounts, @level.depth - 1, duration) catch _ { never }
+}
+
+// Every change to the legend goes through here.
+fn Chart.move_to(edit self, amounts: [Int], depth: Int, duration: Duration) fails BadAmounts {
+  proved require amounts.size == @category_count(), depth >= 0, duration >= 0s
+  claim succeeds == (amounts.all(amount => amount >= 0) and amounts.sum() <= Int.max_value())
+  claim if fails reason { reason.is_true_of(amounts) and identical(self, old self) }
+  claim if succeeds { @amounts == amounts and @is_opened_toward(depth) }
+  claim if succeeds { @sets_off_from(old self, duration) }
+  claim Canvas.repaint.calls.size <= 1
+
   pixels = @pixel_count()
-  @shares = share_out(amounts, pixels, @visible_minimum)
+  level = descend(amounts, depth, pixels, @visible_minimum)
+  if level.depth != @level.depth and @selection == :remainder { @selection = none }
+  @shares = share_out(level.amounts, pixels, @visible_minimum) catch _ { never }
+  @level = level
   @amounts.copy_from(amounts)
-  to = edges_of(@shares.sizes, pixels)
+
   highlight = if @selection is some(target) {
-    holder_of(target, @amounts, @shares.sizes)
+    holder_of(target, @level.amounts, @shares.sizes)
   } else {
     none
   }
 
   if highlight is none { @selection = none }
+
+  to = edges_of(@shares.sizes, pixels)
   if duration == 0s or to == @canvas.edges {
     @animation = none
     _ = @canvas.repaint(to, highlight)
@@ -240,6 +331,26 @@ pub fn Chart.animate_to(edit self, amounts: [Int], duration: Duration = 400ms) f
 
   start: Start = if @animation is none { :from_rest } else { :at_speed }
   @animation = Animation { from: @canvas.edges, to, duration, start }
+}
+
+// Whether it's at this depth, or short of it at the deepest level that its amounts allow.
+spec fn Chart.is_opened_toward(self, depth: Int) -> Bool {
+  @level.depth == depth
+    or (@level.depth < depth and not can_open(@level.amounts, @pixel_count(), @visible_minimum))
+}
+
+// Unless the duration is 0, nothing jumps. An animation starts from what was painted, or carries on
+// if it was already on its way to the same place.
+spec fn Chart.sets_off_from(self, before: Chart, duration: Duration) -> Bool {
+  if duration == 0s { return @animation is none }
+  if @canvas.edges != before.canvas.edges { return false }
+
+  started = @animation else return true
+  if before.animation is some(running) and running.to == started.to {
+    started == running
+  } else {
+    started.from == @canvas.edges and started.duration == duration and started.elapsed == 0s
+  }
 }
 
 // Paints the next frame, given the time since the last one. It rewrites only the pixels that change
@@ -302,8 +413,8 @@ pub fn Chart.select(edit self, target: Target) fails BadSelection {
   claim Canvas.repaint.calls.size <= 1
   claim never uses Ring.fill except [Canvas.repaint]
 
-  wedge =
-    holder_of(target, @amounts, @shares.sizes) else fail why_not_held(target, @categories.size)
+  wedge = holder_of(target, @level.amounts, @shares.sizes)
+    else fail why_not_held(target, @categories.size)
   @selection = target
   @canvas.set_highlight(wedge)
 }
@@ -330,11 +441,10 @@ pub fn Chart.highlighted(self) -> Slice? {
   @slice(try @canvas.highlight)
 }
 
-// However two charts got to the same amounts and selection, they look the same once they're at
-// rest.
+// However two charts got to the same amounts, depth and selection, they look the same at rest.
 pub proof fn history_leaves_no_trace(a: Chart, b: Chart) {
   require is_made_alike(a, b), a.amounts == b.amounts, not a.is_animating(), not b.is_animating()
-  require a.selection == b.selection
+  require a.depth() == b.depth(), a.selection == b.selection
   claim a.picture() == b.picture()
 
   sizes_fix_the_edges(a.canvas.edges, b.canvas.edges, a.shares.sizes, a.pixel_count())
@@ -343,6 +453,12 @@ pub proof fn history_leaves_no_trace(a: Chart, b: Chart) {
 pub fn Chart.is_animating(self) -> Bool { @animation is not none }
 
 pub fn Chart.category_count(self) -> Size { @categories.size }
+
+// How many remainders are open, one inside another.
+pub fn Chart.depth(self) -> Int { @level.depth }
+
+// The money that the whole ring now stands for.
+pub fn Chart.total(self) -> Int { @level.total }
 
 // How many pixels the ring has.
 pub fn Chart.pixel_count(self) -> Size { @canvas.ring.pixel_count() }
@@ -395,8 +511,8 @@ pub fn Chart.slices(self) -> List<Slice> {
   claim result.map(slice => @wedge_of(slice))
     == range_list(0, @categories.size + 1).filter(wedge => @is_due(wedge))
 
-  // They account for all of the money and all of the pixels, in the same proportions.
-  spec total = @amounts.sum()
+  // They account for all of the level's money and all of the pixels, in the same proportions.
+  spec total = @total()
   claim result.sum(slice => slice.amount) == total
   claim result.sum(slice => slice.pixel_count) == if total > 0 { @pixel_count() } else { 0 }
   claim every slice in result {
@@ -462,17 +578,17 @@ spec fn Chart.is_accurate(self, slice: Slice) -> Bool {
   matches_input and slice.pixel_count == count_owned(edges, @wedge_of(slice), @pixel_count())
 }
 
-// Whether a category spent something, but too little for a slice of its own.
+// Whether a category is in the level, but spent too little for a slice of its own.
 spec fn Chart.is_combined(self, index: Int) -> Bool {
-  @amounts.get(index) is some(amount)
+  @level.amounts.get(index) is some(amount)
     and amount > 0
-    and is_too_small(amount, @amounts.sum(), @pixel_count(), @visible_minimum)
+    and is_too_small(amount, @level.amounts.sum(), @pixel_count(), @visible_minimum)
 }
 
 // Whether a category, or the remainder that comes after them, ought to have a slice.
 spec fn Chart.is_due(self, wedge: Int) -> Bool {
   opaque
-  if @amounts.get(wedge) is some(amount) {
+  if @level.amounts.get(wedge) is some(amount) {
     amount > 0 and not @is_combined(wedge)
   } else {
     any index in 0..@amounts.size { @is_combined(index) }
@@ -482,7 +598,7 @@ spec fn Chart.is_due(self, wedge: Int) -> Bool {
 // Whether a slice of the legend holds the target.
 spec fn Chart.is_held(self, target: Target) -> Bool {
   match target {
-    :category(index) => @amounts.get(index) is some(amount) and amount > 0
+    :category(index) => @level.amounts.get(index) is some(amount) and amount > 0
     :remainder => @is_due(@categories.size)
   }
 }
@@ -524,17 +640,17 @@ fn Chart.slice(self, wedge: Int) -> Slice {
   }
 }
 
-// The categories that spent something but have no slice of their own.
+// The level's categories that spent something but have no slice of their own.
 fn Chart.combined_categories(self) -> List<Int> {
   claim result == range_list(0, @amounts.size).filter(index => @is_combined(index))
   claim result.sum(index => @amounts.get(index) else 0) == @shares.amounts[@amounts.size]
 
   var combined = List<Int>()
-  for index, amount in @amounts {
+  for index, amount in @level.amounts {
     // It has the combined categories so far, and they hold the money that has no slice.
     invariant combined == range_list(0, index).filter(done => @is_combined(done))
     invariant combined.sum(done => @amounts.get(done) else 0) + @shares.amounts[..index].sum()
-      == @amounts[..index].sum()
+      == @level.amounts[..index].sum()
 
     proof due_slices_have_pixels(self, index)
     if amount > 0 and @shares.sizes[index] == 0 { combined.push(index) }

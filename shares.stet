@@ -105,7 +105,7 @@ pub fn share_out(amounts: [Int], pixels: Size, minimum: Int) -> Shares fails Bad
   Shares { amounts: combined, sizes }
 }
 
-fn add_up(amounts: [Int]) -> Int fails BadAmounts {
+pub fn add_up(amounts: [Int]) -> Int fails BadAmounts {
   claim succeeds == (amounts.all(amount => amount >= 0) and amounts.sum() <= Int.max_value())
   claim if succeeds { result == amounts.sum() }
 
@@ -115,6 +115,10 @@ fn add_up(amounts: [Int]) -> Int fails BadAmounts {
   for amount in amounts { total = total.checked_add(amount) else fail :total_too_large }
 
   total
+}
+
+pub fn is_below_minimum(amount: Int, total: Int, pixels: Size, minimum: Int) -> Bool {
+  i128(amount) * pixels < i128(minimum) * total
 }
 
 // Moves the amounts that are too small to see into a new last item.
@@ -133,7 +137,7 @@ fn combine_small(amounts: [Int], total: Int, pixels: Size, minimum: Int) -> List
     invariant combined.sum() + remainder == amounts[..i].sum()
     invariant combined.size == i and remainder <= amounts[..i].sum()
 
-    if i128(amount) * pixels < i128(minimum) * total {
+    if is_below_minimum(amount, total, pixels, minimum) {
       remainder += amount
       combined.push(0)
     } else {

@@ -15,13 +15,13 @@ proof fn due_slices_have_pixels(chart: Chart, wedge: Int) {
   claim chart.is_due(wedge) == (chart.shares.sizes[wedge] > 0)
   claim chart.shares.sizes[wedge] >= 0 and chart.shares.amounts[wedge] >= 0
   claim (chart.shares.sizes[wedge] > 0) == (chart.shares.amounts[wedge] > 0)
-  claim if chart.amounts.get(wedge) is some(amount) {
+  claim if chart.level.amounts.get(wedge) is some(amount) {
     chart.shares.amounts[wedge] == if chart.is_combined(wedge) { 0 } else { amount }
   }
 
   // The remainder has what the categories didn't keep, so it has money if any was combined.
   spec kept = chart.shares.amounts[..chart.categories.size]
-  sums_differ_if_items_do(kept, chart.amounts)
+  sums_differ_if_items_do(kept, chart.level.amounts)
 }
 
 proof fn sums_differ_if_items_do(less: [Int], more: [Int]) {

@@ -1,5 +1,5 @@
 // Selecting, opening and anchors, as an app sees them.
-import ringchart { Category, Chart, Options, Ring, Slice, Target }
+import ringchart { Category, Chart, NothingOpen, Options, Ring, Slice, Target }
 
 const labels: List<Text> = ["Rent", "Food", "Travel", "Coffee", "Music", "Stamps"]
 const spending: List<Int> = [145_000, 52_340, 18_800, 1_850, 999, 20]
@@ -16,6 +16,7 @@ fn flushed_chart() -> Chart {
   chart.show(spending)
   expect count_flushed(edit chart) == 1864
   expect sizes(chart) == "Rent 1234, Food 446, Travel 160, Other 24"
+  expect chart.depth() == 0 and chart.total() == 219_009
   chart
 }
 
@@ -113,4 +114,100 @@ test "the empty part of a ring that's filling doesn't fade" {
   chart.select(food)
   expect pixel_at(chart, 58, 32) == 0x5500_0001
   expect pixel_at(chart, 5, 30) == (0xff00_0000 | Options {}.empty_color)
+}
+
+test "the remainder opens twice, and closes back to the first picture" {
+  var chart = flushed_chart()
+  chart.open_remainder(0s)
+  expect chart.depth() == 1 and chart.total() == 2869
+  expect sizes(chart) == "Coffee 1202, Music 649, Other 13"
+  expect chart.slices()[2].owner == :remainder([5])
+
+  chart.open_remainder(0s)
+  expect chart.depth() == 2 and chart.total() == 20 and sizes(chart) == "Stamps 1864"
+  expect chart.open_remainder(0s) fails :no_remainder
+
+  chart.close_remainder(0s)
+  chart.close_remainder(0s)
+  expect chart.picture() == flushed_chart().picture() and count_flushed(edit chart) == 0
+  expect chart.close_remainder(0s) fails NothingOpen {}
+}
+
+test "an opening changes the legend at once, and the picture over its duration" {
+  var chart = flushed_chart()
+  chart.select(:remainder)
+  chart.open_remainder(400ms)
+  expect sizes(chart) == "Coffee 1202, Music 649, Other 13"
+  expect chart.highlighted() is none and chart.picture() == flushed_chart().picture()
+  expect chart.slice_at(58, 32)
+    is some(Slice { label: "Rent", amount: 145_000, pixel_count: 0, .. })
+  expect chart.select(rent) fails :not_in_legend(0)
+
+  _ = chart.advance(400ms)
+  expect not chart.is_animating() and chart.slice_at(58, 32)?.label == "Coffee"
+  expect chart.select(rent) fails :not_in_legend(0)
+}
+
+test "a selected category is followed between levels, until one leaves it out" {
+  var chart = flushed_chart()
+  duration = each(0s, 400ms)
+  chart.select(coffee)
+  expect chart.highlighted()?.label == "Other"
+  chart.open_remainder(duration)
+  expect chart.highlighted()?.label == "Coffee"
+  chart.close_remainder(duration)
+  expect chart.highlighted()?.label == "Other"
+
+  for _ in 0..2 { chart.open_remainder(duration) }
+  expect chart.highlighted() is none
+  for _ in 0..2 { chart.close_remainder(duration) }
+  expect chart.highlighted() is none
+}
+
+test "new amounts keep as much of the depth as they allow" {
+  var chart = flushed_chart()
+  for _ in 0..2 { chart.open_remainder(0s) }
+  chart.show([145_000, 52_340, 18_800, 9_000, 999, 20])
+  expect chart.depth() == 1 and chart.total() == 1019 and sizes(chart) == "Music 1827, Stamps 37"
+
+  chart.show([145_000, 52_340, 18_800, 0, 0, 0])
+  expect chart.depth() == 0 and sizes(chart) == "Rent 1251, Food 451, Travel 162"
+  expect chart.open_remainder() fails :no_remainder
+  expect chart.select(:remainder) fails :no_remainder
+
+  chart.show(spending)
+  expect chart.depth() == 0
+}
+
+test "new amounts end a selection of the remainder if they change the depth" {
+  var chart = Chart.new(Ring.new(64, 10), alike(100))
+  chart.show([1_000_000, 10_000] + List.filled(98, 1))
+  chart.open_remainder(0s)
+  chart.select(:remainder)
+  chart.show([2_000_000, 10_000] + List.filled(98, 1))
+  expect chart.depth() == 1 and chart.highlighted()?.amount == 98
+
+  chart.show([1; 100])
+  expect chart.depth() == 0 and sizes(chart) == "Other 1864" and chart.highlighted() is none
+}
+
+test "amounts outside the open remainder are still checked" {
+  var chart = flushed_chart()
+  chart.open_remainder(0s)
+  expect chart.show([-1, 52_340, 18_800, 1_850, 999, 20]) fails :negative(0)
+  expect chart.show([Int.max_value(), 52_340, 18_800, 1_850, 999, 20]) fails :total_too_large
+  expect chart.depth() == 1 and chart.total() == 2869
+}
+
+fn alike(count: Size) -> List<Category> { List.filled(count, Category { label: "Same", color: 1 }) }
+
+test "a remainder that's the only slice can't be opened" {
+  var chart = Chart.new(Ring.new(64, 10), alike(100))
+  expect chart.open_remainder() fails :no_remainder
+
+  chart.show([1; 100])
+  expect sizes(chart) == "Other 1864"
+  expect chart.open_remainder() fails :only_slice
+  expect chart.select(:category(100)) fails :no_such_category(100)
+  expect chart.select(:category(-1)) fails :no_such_category(-1)
 }
