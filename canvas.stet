@@ -111,6 +111,18 @@ pub fn Canvas.wedge_at(self, x: Int, y: Int) -> Int? {
   @edges.partition_point(edge => edge <= rank) - 1
 }
 
+// Returns the column and row of a pixel near a wedge's middle, or none if the wedge has no pixels.
+pub fn Canvas.anchor(self, wedge: Int) -> (Int, Int)? {
+  proved require 0 <= wedge < @colors.size
+  claim (result is none) == (@edges[wedge] == @edges[wedge + 1])
+  claim if result is some((x, y)) { @painter(x, y) == wedge }
+
+  (start, end) = (@edges[wedge], @edges[wedge + 1])
+  if start == end { return none }
+  (x, y, _) = @pixel_of(@ring.anchor_rank(start, end))
+  (x, y)
+}
+
 // Calls `put(x, y, pixel)` for each pixel that had another owner, or none, under the earlier edges,
 // or that was faded differently under the earlier highlight.
 pub fn Canvas.each_change_since<E>(

@@ -193,6 +193,45 @@ internal fn Ring.rank_at(self, x: Int, y: Int) -> Size? {
   if (found & offset_mask) == offset { rank } else { none }
 }
 
+// Returns the rank that a label for the ranks from `start` up to `end` should point at. It aims
+// midway between the rims, on the ray through the middle rank.
+internal fn Ring.anchor_rank(self, start: Int, end: Int) -> Int {
+  proved require 0 <= start < end <= @pixel_count()
+  claim start <= result < end
+
+  middle = start + (end - start - 1) / 2
+  (right, up) = point_along(@direction_of(middle), @diameter - @thickness)
+
+  // These ranks make a sliver that's about a pixel wide on each side of the ray, from rim to rim.
+  var nearest = middle, least = Int.max_value()
+  for rank in max(start, middle - @thickness)..min(end, middle + @thickness + 1) {
+    direction = @direction_of(rank)
+    distance_squared =
+      squared(Int(direction.right) * fine - right) + squared(Int(direction.up) * fine - up)
+    if distance_squared < least { (nearest, least) = (rank, distance_squared) }
+  }
+
+  nearest
+}
+
+fn Ring.direction_of(self, rank: Int) -> Direction {
+  proved require 0 <= rank < @pixel_count()
+  claim result.spot().is_pixel(@diameter) and result.spot().distance_squared() > 0
+
+  direction_to(@offset(rank), @diameter)
+}
+
+// How many steps half a pixel is cut into, for a point that isn't a pixel's center.
+const fine = 256
+
+// How far right and up, in fine steps, the point is that's `distance` half pixels along a ray.
+fn point_along(ray: Direction, distance: Int) -> (Int, Int) {
+  proved require ray.spot().distance_squared() > 0, 0 <= distance <= max_diameter
+
+  length = ((squared(ray.right) + squared(ray.up)) * squared(fine)).isqrt()
+  (distance * squared(fine) * ray.right / length, distance * squared(fine) * ray.up / length)
+}
+
 // Returns the rank that a pixel has if it's on the ring. It turns the pixel back to the top right
 // quarter, and searches that.
 fn likely_rank(ranked: [RingPixel], toward: Direction, diameter: Diameter) -> Size {

@@ -81,3 +81,56 @@ test "a shape that isn't a ring is refused" {
   (diameter, thickness) = each((2, 1), (-8, 1), (4097, 1), (8, 0), (8, 4), (8, Int.max_value()))
   expect Ring.new(diameter, thickness) fails BadShape { .. }
 }
+
+// How many pixels the center of a rank's pixel is from the middle of a slice, in floating point.
+fn Ring.miss(self, rank: Int, start: Int, end: Int) -> F64 {
+  (ray_x, ray_y) = @center_of((start + end - 1) / 2)
+  scale = F64(@diameter - @thickness) / 2.0 / ray_x.hypot(ray_y)
+  (x, y) = @center_of(rank)
+  (x - ray_x * scale).hypot(y - ray_y * scale)
+}
+
+fn Ring.center_of(self, rank: Int) -> (F64, F64) {
+  (offset, radius) = (@offset(rank), F64(@diameter) / 2.0)
+  (F64(offset % @diameter) + 0.5 - radius, F64(offset / @diameter) + 0.5 - radius)
+}
+
+fn expect_anchor_near_middle(ring: Ring, start: Int, end: Int) {
+  rank = ring.anchor_rank(start, end)
+  expect start <= rank < end
+  expect ring.miss(rank, start, end) <= 2.0
+}
+
+test "on every ring up to 32 across, each slice of twice the thickness is anchored near its middle" {
+  diameter = each(3..33)
+  for thickness in 1..=(diameter - 1) / 2 {
+    ring = Ring.new(diameter, thickness)
+    for start in 0..=ring.pixel_count() - 2 * thickness {
+      expect_anchor_near_middle(ring, start, start + 2 * thickness)
+    }
+  }
+}
+
+test "a wider slice is anchored near its middle" (first: u16, extra: u16) {
+  (diameter, thickness) = each((5, 2), (64, 10), (65, 32), (360, 1))
+  ring = Ring.new(diameter, thickness)
+  room = ring.pixel_count() - 2 * thickness
+  start = first % (room + 1)
+  expect_anchor_near_middle(ring, start, start + 2 * thickness + extra % (room - start + 1))
+}
+
+test "a thinner slice is anchored as near to its middle as its pixels allow" {
+  (ring, size) = (Ring.new(each(32, 33), 10), each(1, 2, 7, 19))
+  for start in 0..=ring.pixel_count() - size {
+    end = start + size
+    chosen = ring.miss(ring.anchor_rank(start, end), start, end)
+
+    // The middle is rounded to fine steps, which can decide a near tie.
+    for rank in start..end { expect chosen < ring.miss(rank, start, end) + 0.02 }
+  }
+}
+
+test "of two middle pixels, the earlier one sets the ray" {
+  ring = Ring.new(3, 1)
+  expect ring.anchor_rank(0, 4) == 1 and ring.anchor_rank(0, 5) == 2
+}

@@ -17,7 +17,7 @@ import ./layout {
 }
 import ./levels { Level, can_open, descend }
 import ./ring as rings
-import ./selection as selecting { holder_of, why_not_held }
+import ./selection as selecting { holder_of, own_wedge, why_not_held }
 import ./shares as sharing { Shares, is_fair, is_too_small, share_out }
 
 part proofs/ringchart
@@ -67,7 +67,7 @@ pub type Owner = category(Int) | remainder(List<Int>)
 // During an animation, the numbers here are already those of the amounts that it's moving to.
 pub data Slice { owner: Owner, label: Text, color: Color, amount: Int, pixel_count: Int }
 
-// What to pass to `select` for this slice.
+// What to pass to `select` or `anchor` for this slice.
 pub fn Slice.target(self) -> Target {
   match @owner {
     :category(index) => :category(index)
@@ -560,6 +560,20 @@ pub fn Chart.slice_at(self, x: Int, y: Int) -> Slice? {
 
   wedge = try @canvas.wedge_at(x, y)
   if wedge < @shares.sizes.size { @slice(wedge) } else { none }
+}
+
+// Returns the column and row that a label should point at, for a category's own slice or for the
+// remainder. It's a pixel that the slice has painted now, near its middle, or none if it has none.
+pub fn Chart.anchor(self, target: Target) -> (Int, Int)? {
+  // A tap there names the slice, and there's no anchor only if no tap would.
+  claim if result is some((x, y)) { @slice_at(x, y) is some(slice) and slice.target() == target }
+  claim every x: Int {
+    every y: Int {
+      if @slice_at(x, y) is some(slice) and slice.target() == target { result is not none }
+    }
+  }
+
+  @canvas.anchor(try own_wedge(target, @categories.size))
 }
 
 // Whether all that a slice says is true of the chart's categories, amounts and picture.

@@ -16,8 +16,16 @@ BadSelection is Shown {
   }
 }
 
+// A target's own wedge, or none if there's no such category. The remainder's comes after theirs.
+pub fn own_wedge(target: Target, category_count: Size) -> Int? {
+  match target {
+    :category(index) => if 0 <= index < category_count { index } else { none }
+    :remainder => category_count
+  }
+}
+
 // The wedge whose slice holds a target, given the amounts that were shared out and the sizes that
-// they got. The remainder's wedge comes after the categories'.
+// they got.
 pub fn holder_of(target: Target, amounts: [Int], sizes: [Int]) -> Int? {
   proved require sizes.size == amounts.size + 1
 

@@ -141,10 +141,12 @@ test "an opening changes the legend at once, and the picture over its duration" 
   expect chart.highlighted() is none and chart.picture() == flushed_chart().picture()
   expect chart.slice_at(58, 32)
     is some(Slice { label: "Rent", amount: 145_000, pixel_count: 0, .. })
+  expect chart.anchor(rent) is not none and chart.anchor(coffee) is none
   expect chart.select(rent) fails :not_in_legend(0)
 
   _ = chart.advance(400ms)
   expect not chart.is_animating() and chart.slice_at(58, 32)?.label == "Coffee"
+  expect chart.anchor(rent) is none and chart.anchor(coffee) is not none
   expect chart.select(rent) fails :not_in_legend(0)
 }
 
@@ -210,4 +212,19 @@ test "a remainder that's the only slice can't be opened" {
   expect chart.open_remainder() fails :only_slice
   expect chart.select(:category(100)) fails :no_such_category(100)
   expect chart.select(:category(-1)) fails :no_such_category(-1)
+}
+
+test "the remainder has an anchor however thin it is, and its members have none" {
+  var chart = flushed_chart()
+  expect chart.anchor(:remainder) is some((30 | 31, 3..=6))
+  expect chart.anchor(coffee) is none
+
+  chart.show([145_000, 52_340, 18_800, 0, 0, 20])
+  expect chart.slices()[3].pixel_count == 1 and chart.anchor(:remainder) == (31, 0)
+}
+
+test "a category that doesn't exist has no anchor" {
+  var chart = flushed_chart()
+  if each(false, true) { chart.show([0; 6]) }
+  expect chart.anchor(:category(each(Int.min_value(), -1, 6, 7, Int.max_value()))) is none
 }
