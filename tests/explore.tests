@@ -228,3 +228,19 @@ test "a category that doesn't exist has no anchor" {
   if each(false, true) { chart.show([0; 6]) }
   expect chart.anchor(:category(each(Int.min_value(), -1, 6, 7, Int.max_value()))) is none
 }
+
+data Unplugged {}
+
+test "a flush that fails partway through a fade is made good, even if the fade is undone" {
+  var chart = flushed_chart()
+  var screen = copy chart.picture()
+  chart.select(food)
+  expect chart.flush((x, y, pixel) => {
+    if y == 40 { fail Unplugged {} }
+    screen[y * 64 + x] = pixel
+  }) fails Unplugged {}
+
+  if each(false, true) { chart.clear_selection() }
+  chart.flush((x, y, pixel) => { screen[y * 64 + x] = pixel })
+  expect screen == chart.picture()
+}

@@ -1,0 +1,171 @@
+// Runs generated calls on a chart and on a plain model of selecting and opening. The model gets its
+// boundaries from a second chart, which is only ever given the open level's amounts as new ones.
+import ringchart { Category, Chart, NothingOpen, Options, Ring, Slice, Target }
+
+const diameter = 11
+const count = 5
+const minimum = 24
+
+// Each wedge's color is its position, so a picture shows who owns each pixel.
+const remainder_color = 5
+const empty_color = 6
+
+fn new_chart() -> Chart {
+  categories = List.filled_by(count, i => Category { label: "{i}", color: u32(i) })
+  remainder = Category { label: "Other", color: remainder_color }
+  Chart.new(Ring.new(diameter, 3), categories, Options {
+    visible_minimum: minimum,
+    remainder,
+    empty_color,
+  })
+}
+
+type Model { flat: Chart, amounts: List<Int>, depth: Int = 0, selection: Target? = none }
+
+fn holds(slice: Slice, target: Target) -> Bool {
+  match slice.owner {
+    :category(index) => target == :category(index)
+    :remainder(members) => target == :remainder or members.any(index => target == :category(index))
+  }
+}
+
+fn Model.highlighted(self) -> Slice? {
+  target = try @selection
+  @flat.slices().first_where(slice => holds(slice, target))
+}
+
+fn Model.move_to(edit self, depth: Int, duration: Duration) {
+  var level = @amounts, reached = 0, scratch = new_chart()
+  while reached < depth {
+    scratch.show(level)
+    legend = scratch.slices()
+    if legend.size < 2 { break }
+    :remainder(members) = legend[legend.size - 1].owner else break
+    level = List.filled_by(count, index => if members.has(index) { @amounts[index] } else { 0 })
+    reached += 1
+  }
+
+  @flat.animate_to(level, duration)
+  if @highlighted() is none or (@selection == :remainder and reached != @depth) {
+    @selection = none
+  }
+
+  @depth = reached
+}
+
+// Each pixel as it would be with no selection, and whether it's faded.
+fn Model.looks(self) -> List<(u32, Bool)> {
+  bright = @highlighted()?.color
+  @flat.picture().map(pixel => {
+    color = pixel & 0xff_ffff
+    (pixel, pixel != 0 and bright is some(spared) and color != spared and color != empty_color)
+  })
+}
+
+// Amounts are powers of 3 or else 0, so that remainders often nest and amounts often tie.
+type Power = Int where 0 <= it <= 6
+type Index = Int where -1 <= it <= count
+
+table Pace | duration: Duration {
+  at_once  | 0s
+  slowly   | 400ms
+}
+
+type Step =
+  | amounts([Power; count], Pace)
+  | open(Pace)
+  | close(Pace)
+  | select(Index)
+  | select_remainder
+  | clear
+  | advance(u8)
+
+fn take_step(step: Step, edit chart: Chart, edit model: Model) {
+  legend = model.flat.slices()
+  match step {
+    :amounts(powers, pace) => {
+      model.amounts = powers.map(power => 3.pow(power) / 3)
+      chart.animate_to(model.amounts, pace.duration)
+      model.move_to(model.depth, pace.duration)
+    }
+    :open(pace) => if legend.last()?.label != "Other" {
+      expect chart.open_remainder(pace.duration) fails :no_remainder
+    } else if legend.size == 1 {
+      expect chart.open_remainder(pace.duration) fails :only_slice
+    } else {
+      chart.open_remainder(pace.duration)
+      model.move_to(model.depth + 1, pace.duration)
+      expect chart.total() == legend[legend.size - 1].amount
+    }
+    :close(pace) => if model.depth == 0 {
+      expect chart.close_remainder(pace.duration) fails NothingOpen {}
+    } else {
+      chart.close_remainder(pace.duration)
+      model.move_to(model.depth - 1, pace.duration)
+    }
+    :select(index) => select(:category(index), edit chart, edit model)
+    :select_remainder => select(:remainder, edit chart, edit model)
+    :clear => {
+      chart.clear_selection()
+      model.selection = none
+    }
+    :advance(ms) => expect chart.advance(ms * 1ms) == model.flat.advance(ms * 1ms)
+  }
+}
+
+fn select(target: Target, edit chart: Chart, edit model: Model) {
+  if model.flat.slices().any(slice => holds(slice, target)) {
+    chart.select(target)
+    model.selection = target
+  } else {
+    expect chart.select(target) fails _
+  }
+}
+
+fn expect_same(chart: Chart, model: Model) {
+  expect chart.depth() == model.depth and chart.slices() == model.flat.slices()
+  expect chart.total() == model.flat.slices().sum(slice => slice.amount)
+  expect chart.highlighted() == model.highlighted()
+  expect chart.is_animating() == model.flat.is_animating()
+  expect chart.picture() == model.looks().map(((pixel, is_faded)) => {
+    if is_faded { ((pixel >> 24).ceil_div(3) << 24) | (pixel & 0xff_ffff) } else { pixel }
+  })
+}
+
+fn expect_anchors_answer_taps(chart: Chart) {
+  for wedge in 0..=count {
+    target: Target = if wedge < count { :category(wedge) } else { :remainder }
+    if chart.anchor(target) is some((x, y)) {
+      expect chart.slice_at(x, y)?.color == u32(wedge)
+    } else {
+      expect chart.picture().all(pixel => pixel == 0 or (pixel & 0xff_ffff) != wedge)
+    }
+  }
+}
+
+test "a chart and its screen agree with the model after every call" (
+  first: [Power; count],
+  rounds: [(Step, Bool); 40],
+) {
+  var chart = new_chart(), model = Model { flat: new_chart(), amounts: [] }
+  var screen = List.filled(diameter * diameter, u32(0))
+  var flushed = List.filled(diameter * diameter, (u32(0), false))
+  take_step(:amounts(each(first, [2, 6, 1, 4, 3]), :slowly), edit chart, edit model)
+  for (step, should_flush) in rounds {
+    take_step(step, edit chart, edit model)
+    expect_same(chart, model)
+    expect_anchors_answer_taps(chart)
+    if not should_flush { continue }
+
+    var times_sent = List.filled(screen.size, 0)
+    chart.flush((x, y, pixel) => {
+      screen[y * diameter + x] = pixel
+      times_sent[y * diameter + x] += 1
+    })
+
+    looks = model.looks()
+    expect screen == chart.picture()
+    expect times_sent == List.filled_by(screen.size, at => Int(looks[at] != flushed[at]))
+    flushed = looks
+  }
+}
