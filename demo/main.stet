@@ -1,8 +1,10 @@
-// Animates three months of spending, in a terminal that has 24-bit color.
+// Animates three months of spending and then explores the last one, in a terminal that has 24-bit
+// color.
 import ringchart { Category, Chart, Color, Ring, blend }
 
 const diameter = 40
 const background: Color = 0x14181f
+const pointer: Color = 0xffffff
 const frame_time = 20ms
 
 const categories: List<Category> = [
@@ -25,47 +27,87 @@ fn main() {
   Console.print("\u{1b}[2J")  // Clears the screen.
   for (month, amounts) in months {
     chart.animate_to(amounts, 800ms)
-    while chart.is_animating() {
-      _ = chart.advance(frame_time)
-      draw(chart, month)
-      _ = Timer.sleep(frame_time)
-    }
-
-    _ = Timer.sleep(1s)
+    play(edit chart, "{month}, in {chart.pixel_count()} pixels")
   }
 
+  explore(edit chart)
   for (x, y) in [(36, 20), (19, 2), (20, 20)] {
     Console.print("A tap at ({x}, {y}) finds {chart.slice_at(x, y)?.label else "nothing"}")
   }
 }
 
+fn explore(edit chart: Chart) {
+  for (x, y) in [(36, 20), (19, 2)] {
+    if chart.slice_at(x, y) is some(tapped) {
+      chart.select(tapped.target())
+      play(edit chart, "Tap {tapped.label}")
+    }
+  }
+
+  chart.open_remainder(800ms)
+  play(edit chart, "Open Other")
+  chart.select(:category(4))
+  play(edit chart, "Select Coffee")
+  chart.close_remainder(800ms)
+  play(edit chart, "Close, with Coffee selected")
+  chart.clear_selection()
+  play(edit chart, "Clear the selection")
+}
+
+// Draws frames until the chart is at rest, and then pauses.
+fn play(edit chart: Chart, title: Str) {
+  draw(chart, title)
+  while chart.is_animating() {
+    _ = Timer.sleep(frame_time)
+    _ = chart.advance(frame_time)
+    draw(chart, title)
+  }
+
+  _ = Timer.sleep(1s)
+}
+
 // A character shows two pixels: its upper half block is one, and its background is the other.
-fn draw(chart: Chart, month: Str) {
-  picture = chart.picture()
-  captions = legend(chart, month)
+fn draw(chart: Chart, title: Str) {
+  captions = legend(chart, title)
+  tip = tooltip(chart)
   var screen = "\u{1b}[H"  // Moves to the top left.
   for row in 0..diameter / 2 {
     for x in 0..diameter {
-      upper = blend(picture[2 * row * diameter + x], background)
-      lower = blend(picture[(2 * row + 1) * diameter + x], background)
+      upper = color_at(x, 2 * row, chart, tip)
+      lower = color_at(x, 2 * row + 1, chart, tip)
       screen.add("\u{1b}[38;2;{channels(upper)};48;2;{channels(lower)}m▀")
     }
 
     screen.add("\u{1b}[0m  {captions.get(row) else ""}\u{1b}[K\n")
   }
 
-  Console.print(screen)
+  Console.print("{screen}{tip?.line else ""}\u{1b}[K")
 }
 
-fn legend(chart: Chart, month: Str) -> List<Text> {
-  var lines: List<Text> = ["{month}, in {chart.pixel_count()} pixels", ""]
+// A dot on the highlighted slice, and a line of text below the ring that points up at it.
+type Tooltip { dot: (Int, Int), line: Text }
+
+fn tooltip(chart: Chart) -> Tooltip? {
+  slice = try chart.highlighted()
+  (x, y) = try chart.anchor(slice.target())
+  Tooltip { dot: (x, y), line: "{" ".repeat(x)}↑ {slice.label}, {dollars(slice.amount)}" }
+}
+
+fn color_at(x: Int, y: Int, chart: Chart, tip: Tooltip?) -> Color {
+  if tip?.dot == (x, y) { pointer } else { blend(chart.picture()[y * diameter + x], background) }
+}
+
+fn legend(chart: Chart, title: Str) -> List<Text> {
+  var lines: List<Text> = [title, "{dollars(chart.total())} at depth {chart.depth()}", ""]
   for slice in chart.slices() {
     swatch = "\u{1b}[38;2;{channels(slice.color)}m██\u{1b}[0m"
-    dollars = "${slice.amount / 100}.{(slice.amount % 100).zero_pad(2)}"
-    lines.push("{swatch} {slice.label.pad_end(10)}{dollars.pad_start(9)}  {slice.pixel_count} px")
+    amount = dollars(slice.amount).pad_start(9)
+    lines.push("{swatch} {slice.label.pad_end(10)}{amount}  {slice.pixel_count} px")
   }
 
   lines
 }
+
+fn dollars(cents: Int) -> Text { "${cents / 100}.{(cents % 100).zero_pad(2)}" }
 
 fn channels(color: Color) -> Text { "{color >> 16};{(color >> 8) & 0xff};{color & 0xff}" }

@@ -13,3 +13,22 @@ test "the demo ends on December, with its small categories combined" {
 
     """)
 }
+
+test "the demo opens the remainder, and points at each slice that it highlights" {
+  var stdout = FakeStdout.new()
+  _ = with Console = edit stdout, Log = FakeLog.new() { main() }
+  printed = stdout.out.utf8_lossy()
+  frames = printed.split_text("\u{1b}[H").list()
+  for (title, total, tip) in [
+    ("Tap Rent", "$2409.25 at depth 0", "↑ Rent, $1200.00"),
+    ("Tap Other", "$2409.25 at depth 0", "↑ Other, $18.50"),
+    ("Open Other", "$18.50 at depth 1", ""),
+    ("Select Coffee", "$18.50 at depth 1", "↑ Coffee, $6.50"),
+    ("Close, with", "$2409.25 at depth 0", "↑ Other, $18.50"),
+    ("Clear", "$2409.25 at depth 0", ""),
+  ] {
+    frame = frames.last_where(frame => frame.contains(title)) else panic("{title} is missing")
+    expect frame.contains(total) and frame.contains(tip)
+    expect frame.count("↑") == Int(tip != "") and frame.count(channels(pointer)) == Int(tip != "")
+  }
+}
