@@ -156,7 +156,7 @@ fn Canvas.pixel_of(self, rank: Int) -> (Int, Int, u32) {
 type Run { start: Int, end: Int }
 
 fn changes_fading(wedge: Int, before: Int?, after: Int?, wedge_count: Size) -> Bool {
-  is_faded(wedge, before, wedge_count) != is_faded(wedge, after, wedge_count)
+  before != after and is_faded(wedge, before, wedge_count) != is_faded(wedge, after, wedge_count)
 }
 
 // The ranks of a wedge that need painting after a move. Unless they all do, it's those that the
