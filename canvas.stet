@@ -71,6 +71,7 @@ pub fn Canvas.repaint(edit self, edges: [Int], highlight: Int?) -> Int {
 
   var repainted = 0
   for wedge, color in @colors {
+    invariant 0 <= repainted <= edges[wedge]
     invariant highlight != @highlight or repainted == count_changes(@edges, edges, edges[wedge])
     invariant every offset, pixel in @picture {
       pixel
@@ -97,6 +98,9 @@ pub fn Canvas.repaint(edit self, edges: [Int], highlight: Int?) -> Int {
 }
 
 pub fn Canvas.set_highlight(edit self, highlight: Int?) {
+  claim @highlight == highlight and @edges == old @edges
+  claim identical(@ring, old @ring) and @colors == old @colors
+
   if highlight != @highlight { _ = @repaint(@edges, highlight) }
 }
 

@@ -80,6 +80,7 @@ fn Level.open(self, pixels: Size, minimum: Int) -> Level? {
     0
   })
 
+  prove amounts.all(amount => amount >= 0) and amounts.sum() <= @total
   total = amounts.sum()
   if 0 < total < @total { Level { depth: @depth + 1, amounts, total } } else { none }
 }

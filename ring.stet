@@ -200,14 +200,12 @@ internal fn Ring.anchor_rank(self, start: Int, end: Int) -> Int {
   claim start <= result < end
 
   middle = start + (end - start - 1) / 2
-  (right, up) = point_along(@direction_of(middle), @diameter - @thickness)
+  aim = point_along(@direction_of(middle), @diameter - @thickness)
 
   // These ranks make a sliver that's about a pixel wide on each side of the ray, from rim to rim.
   var nearest = middle, least = Int.max_value()
   for rank in max(start, middle - @thickness)..min(end, middle + @thickness + 1) {
-    direction = @direction_of(rank)
-    distance_squared =
-      squared(Int(direction.right) * fine - right) + squared(Int(direction.up) * fine - up)
+    distance_squared = aim.distance_squared(@direction_of(rank))
     if distance_squared < least { (nearest, least) = (rank, distance_squared) }
   }
 
@@ -224,12 +222,24 @@ fn Ring.direction_of(self, rank: Int) -> Direction {
 // How many steps half a pixel is cut into, for a point that isn't a pixel's center.
 const fine = 256
 
-// How far right and up, in fine steps, the point is that's `distance` half pixels along a ray.
-fn point_along(ray: Direction, distance: Int) -> (Int, Int) {
+type FineSteps = Int where -max_diameter * fine <= it <= max_diameter * fine
+type Point { right: FineSteps, up: FineSteps }
+
+fn Point.distance_squared(self, pixel: Direction) -> Int {
+  squared(Int(pixel.right) * fine - @right) + squared(Int(pixel.up) * fine - @up)
+}
+
+// The point that's `distance` half pixels along a ray from the ring's center.
+fn point_along(ray: Direction, distance: Int) -> Point {
   proved require ray.spot().distance_squared() > 0, 0 <= distance <= max_diameter
 
   length = ((squared(ray.right) + squared(ray.up)) * squared(fine)).isqrt()
-  (distance * squared(fine) * ray.right / length, distance * squared(fine) * ray.up / length)
+  proof side_is_no_longer(ray.right, ray.up, length, distance)
+  proof side_is_no_longer(ray.up, ray.right, length, distance)
+  Point {
+    right: distance * squared(fine) * ray.right / length,
+    up: distance * squared(fine) * ray.up / length,
+  }
 }
 
 // Returns the rank that a pixel has if it's on the ring. It turns the pixel back to the top right

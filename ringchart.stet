@@ -15,7 +15,7 @@ import ./layout {
   Start, between, count_changes, count_owned, covers, ease, edges_of, finished, is_on_the_way,
   ease_never_goes_back, edges_never_go_back, wedge_owns_its_width, width,
 }
-import ./levels { Level, can_open, descend }
+import ./levels { Level, can_open, descend, opened }
 import ./ring as rings
 import ./selection as selecting { holder_of, own_wedge, why_not_held }
 import ./shares as sharing { Shares, is_fair, is_too_small, share_out }
@@ -102,7 +102,7 @@ pub type Chart {
 }
   claim @amounts.size == @categories.size and @flushed_edges.size == @canvas.edges.size
   claim @shares.sizes.size == @categories.size + 1 and @canvas.colors.size == @categories.size + 2
-  claim @level.is_part_of(@amounts)
+  claim @amounts.sum() <= Int.max_value() and @level.is_part_of(@amounts)
   claim @level.comes_from(@amounts, @canvas.ring.pixel_count(), @visible_minimum)
   claim @shares == share_out(@level.amounts, @canvas.ring.pixel_count(), @visible_minimum)
   claim every wedge, category in @categories { @canvas.colors[wedge] == category.color }
@@ -271,6 +271,7 @@ pub fn Chart.open_remainder(edit self, duration: Duration = 400ms) fails CannotO
   claim Canvas.repaint.calls.size <= 1
   claim never uses Ring.fill except [Canvas.repaint]
 
+  proof remainder_decides_opening(self)
   combined = @shares.amounts[@categories.size]
   if combined == 0 { fail :no_remainder }
   if combined == @level.total { fail :only_slice }
@@ -306,6 +307,7 @@ fn Chart.move_to(edit self, amounts: [Int], depth: Int, duration: Duration) fail
   level = descend(amounts, depth, pixels, @visible_minimum)
   if level.depth != @level.depth and @selection == :remainder { @selection = none }
   @shares = share_out(level.amounts, pixels, @visible_minimum) catch _ { never }
+  proof shares_follow_the_level(level.amounts, @shares, pixels, @visible_minimum)
   @level = level
   @amounts.copy_from(amounts)
 
@@ -413,6 +415,7 @@ pub fn Chart.select(edit self, target: Target) fails BadSelection {
   claim Canvas.repaint.calls.size <= 1
   claim never uses Ring.fill except [Canvas.repaint]
 
+  proof due_slices_have_pixels(self, @categories.size)
   wedge = holder_of(target, @level.amounts, @shares.sizes)
     else fail why_not_held(target, @categories.size)
   @selection = target
@@ -438,7 +441,11 @@ pub fn Chart.highlighted(self) -> Slice? {
 
   claim if result is some(slice) { @canvas.highlight == @wedge_of(slice) }
 
-  @slice(try @canvas.highlight)
+  wedge = try @canvas.highlight
+  proof due_slices_have_pixels(self, wedge)
+  slice = @slice(wedge)
+  proof only_the_holder_holds(self, slice, @selection else :remainder)
+  slice
 }
 
 // However two charts got to the same amounts, depth and selection, they look the same at rest.

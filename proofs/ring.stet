@@ -249,3 +249,14 @@ proof fn ring_has_a_top(ranked: [RingPixel], diameter: Diameter, hole: Int) {
   index_splits(0, diameter / 2, diameter)
   prove is_on_ring(spot_at(diameter / 2, diameter), diameter, hole)
 }
+
+// Neither side of a right triangle is longer than its hypotenuse, however it's scaled.
+proof fn side_is_no_longer(side: Int, other: Int, length: Int, distance: Int) {
+  require length > 0, distance >= 0
+  require (side * side + other * other) * fine * fine < (length + 1) * (length + 1)
+  claim (distance * fine * fine * side / length).abs() <= distance * fine
+
+  squares_keep_order(side.abs() * fine, length + 1)
+  prove side.abs() * fine <= length
+  prove (distance * fine * fine * side).abs() <= distance * fine * length
+}

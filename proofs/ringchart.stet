@@ -19,9 +19,78 @@ proof fn due_slices_have_pixels(chart: Chart, wedge: Int) {
     chart.shares.amounts[wedge] == if chart.is_combined(wedge) { 0 } else { amount }
   }
 
+  shares_follow_the_level(
+    chart.level.amounts,
+    chart.shares,
+    chart.pixel_count(),
+    chart.visible_minimum,
+  )
+}
+
+proof fn only_the_holder_holds(chart: Chart, slice: Slice, target: Target) {
+  require chart.is_accurate(slice), chart.is_due(chart.wedge_of(slice))
+  claim slice.holds(target)
+    == (chart.is_held(target) and chart.holder(target) == chart.wedge_of(slice))
+
+  if target is :category(index) { members_are_the_combined(chart, index, chart.amounts.size) }
+}
+
+proof fn members_are_the_combined(chart: Chart, member: Int, count: Int) {
+  require count >= 0
+  decreases count
+  claim range_list(0, count).filter(index => chart.is_combined(index)).has(member)
+    == (member < count and chart.is_combined(member))
+
+  if count > 0 { members_are_the_combined(chart, member, count - 1) }
+}
+
+// The remainder's amount says whether there's a remainder, and whether it's the only slice.
+proof fn remainder_decides_opening(chart: Chart) {
+  spec count = chart.categories.size
+  spec combined = chart.shares.amounts[count]
+  claim combined == opened(chart.level.amounts, chart.pixel_count(), chart.visible_minimum).sum()
+  claim 0 <= combined <= chart.level.total and (combined > 0) == chart.is_due(count)
+  claim (combined < chart.level.total) == any index in 0..count { chart.is_due(index) }
+
+  shares_follow_the_level(
+    chart.level.amounts,
+    chart.shares,
+    chart.pixel_count(),
+    chart.visible_minimum,
+  )
+  due_slices_have_pixels(chart, count)
+  spec kept = chart.shares.amounts[..count]
+  prove every index in 0..count {
+    kept[index] >= 0 and chart.is_due(index) == (kept[index] > 0)
+  } by {
+    due_slices_have_pixels(chart, index)
+  }
+
+  prove kept.sum() + combined == chart.level.total
+  prove (kept.sum() > 0) == any index in 0..count { kept[index] > 0 }
+}
+
+proof fn shares_follow_the_level(amounts: [Int], shares: Shares, pixels: Size, minimum: Int) {
+  require pixels > 0, 0 < minimum <= Int.max_value(), amounts.size < 1 << 48
+  require shares == share_out(amounts, pixels, minimum)
+  claim (shares.sizes[amounts.size] > 0) == any amount in amounts {
+    amount > 0 and is_too_small(amount, amounts.sum(), pixels, minimum)
+  }
+
+  claim shares.amounts[amounts.size] == opened(amounts, pixels, minimum).sum()
+
   // The remainder has what the categories didn't keep, so it has money if any was combined.
-  spec kept = chart.shares.amounts[..chart.categories.size]
-  sums_differ_if_items_do(kept, chart.level.amounts)
+  spec kept = shares.amounts[..amounts.size]
+  sums_differ_if_items_do(kept, amounts)
+  parts_add_up(kept, opened(amounts, pixels, minimum), amounts)
+}
+
+proof fn parts_add_up(a: [Int], b: [Int], whole: [Int]) {
+  require a.size == whole.size, b.size == whole.size, every i, item in whole { a[i] + b[i] == item }
+  claim a.sum() + b.sum() == whole.sum()
+
+  spec last = whole.size - 1
+  if last >= 0 { parts_add_up(a[..last], b[..last], whole[..last]) }
 }
 
 proof fn sums_differ_if_items_do(less: [Int], more: [Int]) {
