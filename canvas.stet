@@ -64,8 +64,9 @@ pub fn Canvas.repaint(edit self, edges: [Int], highlight: Int?) -> Int {
   // The picture's contents wouldn't show a pixel that's painted again in the same color.
   claim before Ring.fill(_, start, end, _, _, _) {
     every rank in start..end {
+      (owner, count) = (owner_of(edges, rank), edges.size - 1)
       changes_owner(old @edges, edges, rank)
-        or changes_fading(owner_of(edges, rank), old @highlight, highlight, edges.size - 1)
+        or is_faded(owner, old @highlight, count) != is_faded(owner, highlight, count)
     }
   }
 

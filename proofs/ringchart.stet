@@ -44,6 +44,27 @@ proof fn members_are_the_combined(chart: Chart, member: Int, count: Int) {
   if count > 0 { members_are_the_combined(chart, member, count - 1) }
 }
 
+proof fn legend_has_wedge(chart: Chart, wedge: Int) {
+  claim if 0 <= wedge <= chart.categories.size and chart.is_due(wedge) {
+    any slice in chart.slices() { chart.wedge_of(slice) == wedge }
+  }
+
+  due_wedges_are_listed(chart, wedge, chart.categories.size + 1)
+  if chart.slices().map(slice => chart.wedge_of(slice)).find(wedge) is some(at) {
+    prove chart.wedge_of(chart.slices()[at]) == wedge
+  }
+}
+
+proof fn due_wedges_are_listed(chart: Chart, due: Int, count: Int) {
+  require count >= 0
+  decreases count
+  claim if 0 <= due < count and chart.is_due(due) {
+    range_list(0, count).filter(wedge => chart.is_due(wedge)).has(due)
+  }
+
+  if count > 0 { due_wedges_are_listed(chart, due, count - 1) }
+}
+
 // The remainder's amount says whether there's a remainder, and whether it's the only slice.
 proof fn remainder_decides_opening(chart: Chart) {
   spec count = chart.categories.size
