@@ -1,6 +1,7 @@
 // Animates a million categories on the largest ring, with nearly the largest total, and counts what
-// was really painted.
-import ringchart { Category, Chart, Options, Ring }
+// was really painted. Then it opens the remainder as far as it goes, and counts again at each
+// depth.
+import ringchart { Category, Chart, Options, Ring, Slice }
 
 const diameter = 4096
 const count = 1_000_000
@@ -15,7 +16,27 @@ fn main() {
   chart.show(amounts.reversed())
   chart.animate_to(amounts)
   while chart.is_animating() { _ = chart.advance(100ms) }
+  check_painting(chart, amounts.sum())
 
+  start = copy chart.picture()
+  smallest = amounts.find(18_000_000) else panic("some category should have spent that")
+  chart.select(:category(smallest))
+  while chart.highlighted() is some(Slice { owner: :remainder(_), amount, .. }) {
+    chart.open_remainder()
+    while chart.is_animating() { _ = chart.advance(100ms) }
+    check_painting(chart, amount)
+  }
+
+  if chart.depth() < 2 or chart.highlighted()?.label != "{smallest}" {
+    panic("opening didn't lead to the smallest category")
+  }
+
+  while chart.depth() > 0 { chart.close_remainder(0s) }
+  chart.clear_selection()
+  if chart.picture() != start { panic("closing didn't bring the first picture back") }
+}
+
+fn check_painting(chart: Chart, total: Int) {
   var painted = List.filled(count + 1, 0)
   for offset, pixel in chart.picture() {
     color = pixel & 0xff_ffff
@@ -27,7 +48,6 @@ fn main() {
     }
   }
 
-  total = amounts.sum()
   slices = chart.slices()
   if slices.sum(slice => slice.amount) != total { panic("some money is missing") }
   if slices.sum(slice => painted[slice.color]) != chart.pixel_count() {
@@ -39,5 +59,8 @@ fn main() {
     if error.abs() >= total {
       panic("slice {slice.label} is a pixel or more from its share")
     }
+
+    (x, y) = chart.anchor(slice.target()) else panic("slice {slice.label} has no anchor")
+    if chart.slice_at(x, y) != slice { panic("slice {slice.label}'s anchor is on another slice") }
   }
 }
