@@ -56,6 +56,7 @@ pub fn descend(amounts: [Int], depth: Int, pixels: Size, minimum: Int) -> Level 
 
   var level = Level { depth: 0, total: add_up(amounts), amounts }
   while level.depth < depth {
+    // Each pass starts from a level that these amounts really open to.
     invariant level.depth <= depth and level.is_part_of(amounts)
     invariant level.comes_from(amounts, pixels, minimum)
 

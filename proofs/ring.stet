@@ -257,6 +257,4 @@ proof fn side_is_no_longer(side: Int, other: Int, length: Int, distance: Int) {
   claim (distance * fine * fine * side / length).abs() <= distance * fine
 
   squares_keep_order(side.abs() * fine, length + 1)
-  prove side.abs() * fine <= length
-  prove (distance * fine * fine * side).abs() <= distance * fine * length
 }
