@@ -108,6 +108,9 @@ pub type Chart {
   claim every wedge, category in @categories { @canvas.colors[wedge] == category.color }
   claim @canvas.colors[@categories.size] == @remainder.color
 
+  // Without this, the proof in an app that imports the package can't use `share_out`'s claims.
+  claim share_out(@level.amounts, @canvas.ring.pixel_count(), @visible_minimum) returns _
+
   // The wedges have the sizes that were shared out, or are on their way to them.
   claim if @animation is some(animation) {
     animation.from.size == @canvas.edges.size
