@@ -1,7 +1,11 @@
 # Notes
 
 ## Open questions
-None.
+- Should a tap right on one slice go to a smaller one that's within reach? The ticket on reach gives a
+  tap that "could mean more than one slice" to the smallest. But SPEC.md and rule 5 say that a tap
+  always names what's painted at that spot, and the ticket doesn't lift that. So the painted slice
+  wins, and a thin slice gains taps only from the hole, the outside and the ring's empty part. If it
+  took them from its neighbors too, a tap on a slice's anchor could name another slice.
 
 ## Rules that must always hold
 A level is what the ring stands for: every category at depth 0, and one depth further, just the
@@ -14,7 +18,7 @@ members of that level's remainder.
    exactly the remainder that it opened.
 4. A slice for more money never has fewer pixels than a slice for less.
 5. A tap names the slice that's painted at that spot, even if it's faded or in the middle of an
-   animation. So a tap on a slice's anchor names that slice, on every frame.
+   animation, and whatever the reach. So a tap on a slice's anchor names that slice, on every frame.
 6. Only the pixels whose owner or fading changes are rewritten. An animation never goes backward, and
    isn't stalled by new amounts.
 7. Each slice is one wedge: the ring's pixels are ranked clockwise, each of them once.
@@ -24,6 +28,8 @@ members of that level's remainder.
 11. A screen that's kept up by flushing always matches the picture. A flush sends just the pixels
     whose owner or fading differs from the last flush, or the whole ring if that one failed.
 12. A refusal gives its true reason and changes nothing.
+13. A tap names a slice whenever one is within reach, and never names one that's out of reach.
+14. With a reach of 0, a tap names only the slice that's painted at that spot.
 
 ## Other rules
 ### Shares
@@ -38,7 +44,7 @@ members of that level's remainder.
   the most by rounding down. The earlier slice wins a tie, so equal amounts may differ by a pixel.
 
 ### The picture
-- If nothing was spent, the ring is painted in the empty color, and a tap on that names nothing.
+- If nothing was spent, the ring is painted in the empty color, which is no slice.
   An animation from or to no spending shows part of the ring in that color.
 - Only the rims are smoothed. A pixel at a boundary has one owner, and only that owner's color.
 - A partly transparent pixel of the rim counts as one whole pixel.
@@ -48,6 +54,15 @@ members of that level's remainder.
 - An animation starts and ends gently. New amounts redirect it from where it is, at speed, so that the
   picture keeps up with amounts that change on every frame. If they lead to the boundaries that it's
   already moving to, it keeps its timing, unless the new duration is 0.
+
+### Reach
+- A chart's reach is set when it's made: 0 to 100 pixels, and 0 by default. Any other number is the
+  caller's mistake. It affects nothing but taps.
+- A slice is within reach of a tap if a pixel that it has painted now is no farther away than the
+  reach, in a straight line from center to center. Slices that are faded or leaving count.
+- A tap on no slice, whether in the hole, on the ring's empty part, beyond the rim or outside the
+  picture, goes to the slice within reach that has the fewest pixels painted now, even if another is
+  nearer. The earlier one clockwise from twelve o'clock wins a tie.
 
 ### Selecting
 - One category or the remainder can be selected, if a slice of the legend holds it. That slice is
