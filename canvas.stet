@@ -6,6 +6,9 @@ import ./ring { Color, Ring }
 
 part proofs/canvas
 
+// How many pixels a tap may miss a slice by.
+pub type Reach = Int where 0 <= it <= 100
+
 // Wedge w has the color `colors[w]`, and owns the ranks from `edges[w]` up to `edges[w + 1]`.
 pub type Canvas {
   pub readonly ring: Ring,
@@ -13,6 +16,7 @@ pub type Canvas {
   pub readonly edges: List<Int>,
   pub readonly highlight: Int? = none,
   pub readonly picture: List<u32>,
+  pub readonly reach: Reach,
 }
   claim @edges.size == @colors.size + 1 and covers(@edges, @ring.pixel_count())
   claim @picture.size == @ring.diameter * @ring.diameter
@@ -41,7 +45,7 @@ pub spec fn Canvas.painter(self, x: Int, y: Int) -> Int? {
 }
 
 // The last wedge starts with the whole ring.
-pub fn Canvas.new(take ring: Ring, take colors: List<Color>) -> Canvas {
+pub fn Canvas.new(take ring: Ring, take colors: List<Color>, reach: Reach = 0) -> Canvas {
   require colors.size > 0
 
   var picture = List.filled(ring.diameter * ring.diameter, u32(0))
@@ -49,7 +53,7 @@ pub fn Canvas.new(take ring: Ring, take colors: List<Color>) -> Canvas {
 
   var edges = List.filled(colors.size, 0)
   edges.push(ring.pixel_count())
-  Canvas { ring, colors, edges, picture }
+  Canvas { ring, colors, edges, picture, reach }
 }
 
 // Repaints each pixel whose owner or fading changes, once, and returns how many there were.
@@ -114,6 +118,42 @@ pub fn Canvas.wedge_at(self, x: Int, y: Int) -> Int? {
 
   rank = try @ring.rank_at(x, y)
   @edges.partition_point(edge => edge <= rank) - 1
+}
+
+// Returns the wedge that a tap means, which is never the bare ring. A tap right on a wedge means
+// that one, however small its neighbors are.
+pub fn Canvas.tapped_wedge(self, x: Int, y: Int) -> Int? {
+  if @wedge_at(x, y) is some(wedge) and not @is_bare(wedge) { return wedge }
+  if @reach == 0 { none } else { @smallest_within_reach(x, y) }
+}
+
+// A wedge may be a single pixel, so this looks at every pixel that's within reach.
+fn Canvas.smallest_within_reach(self, x: Int, y: Int) -> Int? {
+  side = @ring.diameter
+  if not (-@reach <= x < side + @reach and -@reach <= y < side + @reach) { return none }
+
+  var smallest: Int? = none
+  for row in max(y - @reach, 0)..min(y + @reach + 1, side) {
+    for column in max(x - @reach, 0)..min(x + @reach + 1, side) {
+      (across, down) = (column - x, row - y)
+      if across * across + down * down > @reach * @reach { continue }
+      wedge = @wedge_at(column, row) else continue
+      if @is_bare(wedge) { continue }
+      if smallest is some(best) and not @is_harder_to_hit(wedge, best) { continue }
+      smallest = wedge
+    }
+  }
+
+  smallest
+}
+
+fn Canvas.is_bare(self, wedge: Int) -> Bool { wedge == @colors.size - 1 }
+
+// Whether wedge a has fewer pixels than b, or as many and comes first.
+fn Canvas.is_harder_to_hit(self, a: Int, b: Int) -> Bool {
+  proved require 0 <= a < @colors.size, 0 <= b < @colors.size
+
+  (@edges[a + 1] - @edges[a], a) < (@edges[b + 1] - @edges[b], b)
 }
 
 // Returns the column and row of a pixel near a wedge's middle, or none if the wedge has no pixels.

@@ -10,7 +10,7 @@ pub module
 must not panic
 must terminate
 
-import ./canvas { Canvas }
+import ./canvas as canvases { Canvas }
 import ./layout {
   Start, between, count_changes, count_owned, covers, ease, edges_of, finished, is_on_the_way,
   ease_never_goes_back, edges_never_go_back, wedge_owns_its_width, width,
@@ -24,6 +24,7 @@ part proofs/ringchart
 
 pub type Ring = rings.Ring
 pub type Color = rings.Color
+pub type Reach = canvases.Reach
 pub type BadShape = rings.BadShape
 pub type BadAmounts = sharing.BadAmounts
 pub type Target = selecting.Target
@@ -59,6 +60,9 @@ pub data Options {
 
   // The ring's color while nothing has been spent.
   empty_color: Color = 0xe3e6ea,
+
+  // How many pixels a tap may miss a slice by, from 0 to 100.
+  reach: Reach = 0,
 }
 
 // What a slice stands for. Each number is an index into the chart's categories.
@@ -205,7 +209,7 @@ pub fn Chart.new(
     level: Level { depth: 0, amounts, total: 0 },
     shares,
     flushed_edges: List.filled(colors.size + 1, 0),
-    canvas: Canvas.new(ring, colors),
+    canvas: Canvas.new(ring, colors, options.reach),
   }
 }
 
@@ -585,7 +589,9 @@ pub fn Chart.slices(self) -> List<Slice> {
   slices
 }
 
-// Returns the slice that's painted in column x and row y of the picture, if there is one.
+// Returns the slice that's painted in column x and row y of the picture. If there's none, it
+// returns the slice within reach that has the fewest pixels painted now, the earlier of two that
+// tie.
 pub fn Chart.slice_at(self, x: Int, y: Int) -> Slice? {
   // Every pixel of a slice answers, and nothing else does.
   claim (result is not none) == (@canvas.painter(x, y) is some(wedge) and wedge <= @categories.size)
@@ -599,8 +605,7 @@ pub fn Chart.slice_at(self, x: Int, y: Int) -> Slice? {
     (@picture()[y * @canvas.ring.diameter + x] & 0xff_ffff) == slice.color
   }
 
-  wedge = try @canvas.wedge_at(x, y)
-  if wedge < @shares.sizes.size { @slice(wedge) } else { none }
+  @slice(try @canvas.tapped_wedge(x, y))
 }
 
 // Returns the column and row that a label should point at, for a category's own slice or for the
