@@ -1,6 +1,7 @@
-// Runs generated calls on a chart and on a plain model of selecting and opening. The model gets its
-// boundaries from a second chart, which is only ever given the open level's amounts as new ones.
-import ringchart { Category, Chart, NothingOpen, Options, Ring, Slice, Target }
+// Runs generated calls on a chart and on a plain model of selecting, opening and taps. The model
+// gets its boundaries from a second chart, which is only ever given the open level's amounts as new
+// ones.
+import ringchart { Category, Chart, NothingOpen, Options, Reach, Ring, Slice, Target }
 
 const diameter = 11
 const count = 5
@@ -10,13 +11,14 @@ const minimum = 24
 const remainder_color = 5
 const empty_color = 6
 
-fn new_chart() -> Chart {
+fn new_chart(reach: Reach = 0) -> Chart {
   categories = List.filled_by(count, i => Category { label: "{i}", color: u32(i) })
   remainder = Category { label: "Other", color: remainder_color }
   Chart.new(Ring.new(diameter, 3), categories, Options {
     visible_minimum: minimum,
     remainder,
     empty_color,
+    reach,
   })
 }
 
@@ -146,8 +148,9 @@ fn expect_anchors_answer_taps(chart: Chart) {
 test "a chart and its screen agree with the model after every call" (
   first: [Power; count],
   rounds: [(Step, Bool); 40],
+  reach: Reach,
 ) {
-  var chart = new_chart(), model = Model { flat: new_chart(), amounts: [] }
+  var chart = new_chart(reach), model = Model { flat: new_chart(), amounts: [] }
   var screen = List.filled(diameter * diameter, u32(0))
   var flushed = List.filled(diameter * diameter, (u32(0), false))
   take_step(:amounts(each(first, [2, 6, 1, 4, 3]), :slowly), edit chart, edit model)
@@ -167,5 +170,44 @@ test "a chart and its screen agree with the model after every call" (
     expect screen == chart.picture()
     expect times_sent == List.filled_by(screen.size, at => Int(looks[at] != flushed[at]))
     flushed = looks
+  }
+}
+
+// The model's own chart has no reach. This reads its picture to find a pixel of the slice that a
+// tap means, and taps that.
+fn Model.tap(self, x: Int, y: Int, reach: Reach) -> Slice? {
+  if @painted_at(x, y) is some(slice) { return slice }
+
+  var painted = [0; count + 1], near = List<(u32, Int, Int)>()
+  for offset, pixel in @flat.picture() {
+    (color, column, row) = (pixel & 0xff_ffff, offset % diameter, offset / diameter)
+    if pixel == 0 or color == empty_color { continue }
+    painted[color] += 1
+    if F64(column - x).hypot(F64(row - y)) <= F64(reach) { near.push((color, column, row)) }
+  }
+
+  chosen = try near.min_by(((color, _, _)) => (painted[color], color))
+  @painted_at(chosen.1, chosen.2)
+}
+
+// A category that's leaving the open level keeps its amount, which the model's chart wasn't given.
+fn Model.painted_at(self, x: Int, y: Int) -> Slice? {
+  slice = try @flat.slice_at(x, y)
+  if slice.owner is :category(index) { Slice { ..slice, amount: @amounts[index] } } else { slice }
+}
+
+type Coordinate = Int where -6 <= it < diameter + 6
+
+test "taps agree with the model after every call" (
+  first: [Power; count],
+  rounds: [(Step, Coordinate); 10],
+) {
+  reach: Reach = each(0, 1, 2, 5, 100)
+  var chart = new_chart(reach), model = Model { flat: new_chart(), amounts: [] }
+  take_step(:amounts(first, :slowly), edit chart, edit model)
+  take_step(:advance(150), edit chart, edit model)
+  for (step, y) in rounds {
+    take_step(step, edit chart, edit model)
+    for x in -6..diameter + 6 { expect chart.slice_at(x, y) == model.tap(x, y, reach) }
   }
 }
