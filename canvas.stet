@@ -17,6 +17,10 @@ pub type Canvas {
   pub readonly highlight: Int? = none,
   pub readonly picture: List<u32>,
   pub readonly reach: Reach,
+
+  // A tap can have 31,417 pixels within reach, and searching for each one's rank would take several
+  // frames. With no reach, this is empty.
+  rank_table: List<u32>,
 }
   claim @edges.size == @colors.size + 1 and covers(@edges, @ring.pixel_count())
   claim @picture.size == @ring.diameter * @ring.diameter
@@ -53,7 +57,8 @@ pub fn Canvas.new(take ring: Ring, take colors: List<Color>, reach: Reach = 0) -
 
   var edges = List.filled(colors.size, 0)
   edges.push(ring.pixel_count())
-  Canvas { ring, colors, edges, picture, reach }
+  rank_table: List<u32> = if reach > 0 { ring.rank_table() } else { [] }
+  Canvas { ring, colors, edges, picture, reach, rank_table }
 }
 
 // Repaints each pixel whose owner or fading changes, once, and returns how many there were.
@@ -116,19 +121,20 @@ pub fn Canvas.wedge_at(self, x: Int, y: Int) -> Int? {
     (@picture[y * @ring.diameter + x] & 0xff_ffff) == @colors[wedge]
   }
 
-  rank = try @ring.rank_at(x, y)
-  @edges.partition_point(edge => edge <= rank) - 1
+  @wedge_of(try @ring.rank_at(x, y))
 }
 
 // Returns the wedge that a tap means, which is never the bare ring. A tap right on a wedge means
 // that one, however small its neighbors are.
 pub fn Canvas.tapped_wedge(self, x: Int, y: Int) -> Int? {
-  if @wedge_at(x, y) is some(wedge) and not @is_bare(wedge) { return wedge }
+  if @wedge_at(x, y) is some(wedge) and wedge < @bare_wedge() { return wedge }
   if @reach == 0 { none } else { @smallest_within_reach(x, y) }
 }
 
 // A wedge may be a single pixel, so this looks at every pixel that's within reach.
 fn Canvas.smallest_within_reach(self, x: Int, y: Int) -> Int? {
+  proved require @reach > 0
+
   side = @ring.diameter
   if not (-@reach <= x < side + @reach and -@reach <= y < side + @reach) { return none }
 
@@ -137,8 +143,7 @@ fn Canvas.smallest_within_reach(self, x: Int, y: Int) -> Int? {
     for column in max(x - @reach, 0)..min(x + @reach + 1, side) {
       (across, down) = (column - x, row - y)
       if across * across + down * down > @reach * @reach { continue }
-      wedge = @wedge_at(column, row) else continue
-      if @is_bare(wedge) { continue }
+      wedge = @tappable_at(column, row) else continue
       if smallest is some(best) and not @is_harder_to_hit(wedge, best) { continue }
       smallest = wedge
     }
@@ -147,7 +152,17 @@ fn Canvas.smallest_within_reach(self, x: Int, y: Int) -> Int? {
   smallest
 }
 
-fn Canvas.is_bare(self, wedge: Int) -> Bool { wedge == @colors.size - 1 }
+// Like `wedge_at`, but it goes by the table, and is none on the bare ring too.
+fn Canvas.tappable_at(self, x: Int, y: Int) -> Int? {
+  proved require @reach > 0, 0 <= x < @ring.diameter, 0 <= y < @ring.diameter
+
+  rank = @rank_table[y * @ring.diameter + x]
+  if rank < @edges[@bare_wedge()] { @wedge_of(rank) } else { none }
+}
+
+fn Canvas.bare_wedge(self) -> Int { @colors.size - 1 }
+
+fn Canvas.wedge_of(self, rank: Int) -> Int { @edges.partition_point(edge => edge <= rank) - 1 }
 
 // Whether wedge a has fewer pixels than b, or as many and comes first.
 fn Canvas.is_harder_to_hit(self, a: Int, b: Int) -> Bool {

@@ -193,6 +193,14 @@ internal fn Ring.rank_at(self, x: Int, y: Int) -> Size? {
   if (found & offset_mask) == offset { rank } else { none }
 }
 
+// The rank of each pixel of the picture, row by row, for a caller that needs too many to search for
+// each. A pixel that's off the ring gets `pixel_count()`, which is past the last rank.
+internal fn Ring.rank_table(self) -> List<u32> {
+  var ranks = List.filled(@diameter * @diameter, u32(@pixel_count()))
+  for rank, pixel in @ranked { ranks[pixel & offset_mask] = u32(rank) }
+  ranks
+}
+
 // Returns the rank that a label for the ranks from `start` up to `end` should point at. It aims
 // midway between the rims, on the ray through the middle rank.
 internal fn Ring.anchor_rank(self, start: Int, end: Int) -> Int {

@@ -28,6 +28,7 @@ fn expect_plain_ranking(diameter: Int, thickness: Int) {
 
   var ranks = List<Int?>.filled(diameter * diameter, none)
   for rank, offset in plain { ranks[offset] = rank }
+  expect ring.rank_table() == ranks.map(rank => u32(rank else plain.size))
   for offset, rank in ranks {
     expect ring.rank_at(offset % diameter, offset / diameter) == rank
   }
