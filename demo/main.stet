@@ -1,11 +1,16 @@
 // Animates three months of spending and then explores the last one, in a terminal that has 24-bit
 // color.
-import ringchart { Category, Chart, Color, Ring, blend }
+import ringchart { Category, Chart, Color, Options, Ring, blend }
 
 const diameter = 40
+const reach = 4
 const background: Color = 0x14181f
 const pointer: Color = 0xffffff
+const fingertip: Color = 0xffe14d
 const frame_time = 20ms
+
+// It's in the hole, and nearest to Rent, but Other is within reach too and is harder to hit.
+const near_miss: (Int, Int) = (21, 9)
 
 const categories: List<Category> = [
   Category { label: "Rent", color: 0x4f8ff7 },
@@ -23,7 +28,7 @@ const months: List<(Text, List<Int>)> = [
 ]
 
 fn main() {
-  var chart = Chart.new(Ring.new(diameter, 8), categories)
+  var chart = Chart.new(Ring.new(diameter, 8), categories, Options { reach })
   Console.print("\u{1b}[2J")  // Clears the screen.
   for (month, amounts) in months {
     chart.animate_to(amounts, 800ms)
@@ -31,16 +36,16 @@ fn main() {
   }
 
   explore(edit chart)
-  for (x, y) in [(36, 20), (19, 2), (20, 20)] {
+  for (x, y) in [(36, 20), (19, 2), near_miss, (20, 20)] {
     Console.print("A tap at ({x}, {y}) finds {chart.slice_at(x, y)?.label else "nothing"}")
   }
 }
 
 fn explore(edit chart: Chart) {
-  for (x, y) in [(36, 20), (19, 2)] {
+  for (action, (x, y)) in [("Tap", (36, 20)), ("A near miss finds", near_miss)] {
     if chart.slice_at(x, y) is some(tapped) {
       chart.select(tapped.target())
-      play(edit chart, "Tap {tapped.label}")
+      play(edit chart, "{action} {tapped.label}", finger: (x, y))
     }
   }
 
@@ -55,26 +60,26 @@ fn explore(edit chart: Chart) {
 }
 
 // Draws frames until the chart is at rest, and then pauses.
-fn play(edit chart: Chart, title: Str) {
-  draw(chart, title)
+fn play(edit chart: Chart, title: Str, finger: (Int, Int)? = none) {
+  draw(chart, title, finger)
   while chart.is_animating() {
     _ = Timer.sleep(frame_time)
     _ = chart.advance(frame_time)
-    draw(chart, title)
+    draw(chart, title, finger)
   }
 
   _ = Timer.sleep(1s)
 }
 
 // A character shows two pixels: its upper half block is one, and its background is the other.
-fn draw(chart: Chart, title: Str) {
+fn draw(chart: Chart, title: Str, finger: (Int, Int)?) {
   captions = legend(chart, title)
   tip = tooltip(chart)
   var screen = "\u{1b}[H"  // Moves to the top left.
   for row in 0..diameter / 2 {
     for x in 0..diameter {
-      upper = color_at(x, 2 * row, chart, tip)
-      lower = color_at(x, 2 * row + 1, chart, tip)
+      upper = color_at(x, 2 * row, chart, tip, finger)
+      lower = color_at(x, 2 * row + 1, chart, tip, finger)
       screen.add("\u{1b}[38;2;{channels(upper)};48;2;{channels(lower)}m▀")
     }
 
@@ -93,7 +98,8 @@ fn tooltip(chart: Chart) -> Tooltip? {
   Tooltip { dot: (x, y), line: "{" ".repeat(x)}↑ {slice.label}, {dollars(slice.amount)}" }
 }
 
-fn color_at(x: Int, y: Int, chart: Chart, tip: Tooltip?) -> Color {
+fn color_at(x: Int, y: Int, chart: Chart, tip: Tooltip?, finger: (Int, Int)?) -> Color {
+  if finger == (x, y) { return fingertip }
   if tip?.dot == (x, y) { pointer } else { blend(chart.picture()[y * diameter + x], background) }
 }
 
