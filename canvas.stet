@@ -1,7 +1,8 @@
 // A picture of a ring that's cut into colored wedges. Painting and taps both go by one list of
 // edges, and the edges can't be moved without repainting, so the two can't disagree.
 
-import ./layout { changes_owner, count_changes, covers, owner_of }
+import ./geometry { is_within }
+import ./layout { changes_owner, count_changes, covers, owner_of, width }
 import ./ring { Color, Ring }
 
 part proofs/canvas
@@ -24,6 +25,7 @@ pub type Canvas {
 }
   claim @edges.size == @colors.size + 1 and covers(@edges, @ring.pixel_count())
   claim @picture.size == @ring.diameter * @ring.diameter
+  claim @reach == 0 or @ring.has_rank_table(@rank_table)
 
   // Each of the ring's pixels has its owner's color and fading, and the rest of the picture is
   // clear.
@@ -48,6 +50,43 @@ pub spec fn Canvas.painter(self, x: Int, y: Int) -> Int? {
   owner_of(@edges, try @ring.rank_of(y * @ring.diameter + x))
 }
 
+// The same, but none on the bare ring too.
+pub spec fn Canvas.tappable(self, x: Int, y: Int) -> Int? {
+  opaque
+
+  claim if result is some(wedge) { 0 <= wedge < @colors.size - 1 }
+
+  if @painter(x, y) is some(wedge) and wedge < @colors.size - 1 { wedge } else { none }
+}
+
+// Whether `found` is the smallest wedge within reach, or is none because there's no such wedge.
+pub spec fn Canvas.is_smallest_near(self, found: Int?, x: Int, y: Int) -> Bool {
+  if found is some(wedge) and not @reaches(wedge, x, y) { return false }
+  every column: Int {
+    every row: Int {
+      if is_within(@reach, column - x, row - y) { @wins_at(found, column, row) }
+    }
+  }
+}
+
+// Whether a wedge has a pixel within reach of column x and row y.
+pub spec fn Canvas.reaches(self, wedge: Int, x: Int, y: Int) -> Bool {
+  any column: Int {
+    any row: Int {
+      is_within(@reach, column - x, row - y) and @tappable(column, row) == wedge
+    }
+  }
+}
+
+// Whether any wedge at this pixel is `found` itself, a larger one, or a later one of the same size.
+pub spec fn Canvas.wins_at(self, found: Int?, x: Int, y: Int) -> Bool {
+  other = @tappable(x, y) else return true
+  found is some(wedge)
+    and 0 <= wedge < @colors.size
+    and (width(@edges, wedge) < width(@edges, other)
+      or (width(@edges, wedge) == width(@edges, other) and wedge <= other))
+}
+
 // The last wedge starts with the whole ring.
 pub fn Canvas.new(take ring: Ring, take colors: List<Color>, reach: Reach = 0) -> Canvas {
   require colors.size > 0
@@ -65,7 +104,7 @@ pub fn Canvas.new(take ring: Ring, take colors: List<Color>, reach: Reach = 0) -
 pub fn Canvas.repaint(edit self, edges: [Int], highlight: Int?) -> Int {
   proved require edges.size == @edges.size, covers(edges, @ring.pixel_count())
   claim @edges == edges and @highlight == highlight
-  claim identical(@ring, old @ring) and @colors == old @colors
+  claim identical(@ring, old @ring) and @colors == old @colors and @reach == old @reach
   claim if highlight == old @highlight {
     result == count_changes(old @edges, edges, @ring.pixel_count())
   }
@@ -109,7 +148,7 @@ pub fn Canvas.repaint(edit self, edges: [Int], highlight: Int?) -> Int {
 
 pub fn Canvas.set_highlight(edit self, highlight: Int?) {
   claim @highlight == highlight and @edges == old @edges
-  claim identical(@ring, old @ring) and @colors == old @colors
+  claim identical(@ring, old @ring) and @colors == old @colors and @reach == old @reach
 
   if highlight != @highlight { _ = @repaint(@edges, highlight) }
 }
@@ -127,6 +166,12 @@ pub fn Canvas.wedge_at(self, x: Int, y: Int) -> Int? {
 // Returns the wedge that a tap means, which is never the bare ring. A tap right on a wedge means
 // that one, however small its neighbors are.
 pub fn Canvas.tapped_wedge(self, x: Int, y: Int) -> Int? {
+  claim if @tappable(x, y) is some(wedge) {
+    result == wedge
+  } else {
+    @is_smallest_near(result, x, y)
+  }
+
   if @wedge_at(x, y) is some(wedge) and wedge < @bare_wedge() { return wedge }
   if @reach == 0 { none } else { @smallest_within_reach(x, y) }
 }
@@ -134,13 +179,32 @@ pub fn Canvas.tapped_wedge(self, x: Int, y: Int) -> Int? {
 // A wedge may be a single pixel, so this looks at every pixel that's within reach.
 fn Canvas.smallest_within_reach(self, x: Int, y: Int) -> Int? {
   proved require @reach > 0
+  claim @is_smallest_near(result, x, y)
 
   side = @ring.diameter
   if not (-@reach <= x < side + @reach and -@reach <= y < side + @reach) { return none }
 
   var smallest: Int? = none
   for row in max(y - @reach, 0)..min(y + @reach + 1, side) {
+    // The smallest so far is within reach, and wins over each pixel that's been looked at.
+    invariant if smallest is some(best) { 0 <= best < @colors.size and @reaches(best, x, y) }
+    invariant every at_x: Int {
+      every at_y: Int {
+        if at_y < row and is_within(@reach, at_x - x, at_y - y) { @wins_at(smallest, at_x, at_y) }
+      }
+    }
+
     for column in max(x - @reach, 0)..min(x + @reach + 1, side) {
+      invariant if smallest is some(best) { 0 <= best < @colors.size and @reaches(best, x, y) }
+      invariant every at_x: Int {
+        every at_y: Int {
+          if (at_y < row or (at_y == row and at_x < column))
+              and is_within(@reach, at_x - x, at_y - y) {
+            @wins_at(smallest, at_x, at_y)
+          }
+        }
+      }
+
       (across, down) = (column - x, row - y)
       if across * across + down * down > @reach * @reach { continue }
       wedge = @tappable_at(column, row) else continue
@@ -155,6 +219,7 @@ fn Canvas.smallest_within_reach(self, x: Int, y: Int) -> Int? {
 // Like `wedge_at`, but it goes by the table, and is none on the bare ring too.
 fn Canvas.tappable_at(self, x: Int, y: Int) -> Int? {
   proved require @reach > 0, 0 <= x < @ring.diameter, 0 <= y < @ring.diameter
+  claim result == @tappable(x, y)
 
   rank = @rank_table[y * @ring.diameter + x]
   if rank < @edges[@bare_wedge()] { @wedge_of(rank) } else { none }

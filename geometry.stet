@@ -1,5 +1,5 @@
-// What the claims mean by "on the ring" and "clockwise". None of it is built, and the code that
-// ranks pixels shares none of it.
+// What the claims mean by "on the ring", "clockwise" and "within reach". None of it is built, and
+// the code that ranks and finds pixels shares none of it.
 
 // Where a pixel's center is, from the picture's center, in half pixels.
 pub spec data Spot { right: Int, up: Int }
@@ -40,3 +40,14 @@ pub spec fn is_earlier(a: Spot, b: Spot) -> Bool {
 }
 
 spec fn Spot.is_before_six(self) -> Bool { @right > 0 or (@right == 0 and @up > 0) }
+
+// Whether two pixels that are so many columns and rows apart are within reach, center to center.
+pub spec fn is_within(reach: Int, across: Int, down: Int) -> Bool {
+  opaque
+
+  require reach >= 0
+  claim if result { -reach <= across <= reach and -reach <= down <= reach }
+  claim if across == 0 and down == 0 { result }
+
+  across * across + down * down <= reach * reach
+}

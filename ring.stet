@@ -196,9 +196,25 @@ internal fn Ring.rank_at(self, x: Int, y: Int) -> Size? {
 // The rank of each pixel of the picture, row by row, for a caller that needs too many to search for
 // each. A pixel that's off the ring gets `pixel_count()`, which is past the last rank.
 internal fn Ring.rank_table(self) -> List<u32> {
+  claim @has_rank_table(result)
+
   var ranks = List.filled(@diameter * @diameter, u32(@pixel_count()))
-  for rank, pixel in @ranked { ranks[pixel & offset_mask] = u32(rank) }
+  for rank, pixel in @ranked {
+    // The pixels so far have their ranks, and all others still count as off the ring.
+    invariant every offset, entry in ranks {
+      entry == if @rank_of(offset) is some(done) and done < rank { done } else { @pixel_count() }
+    }
+
+    ranks[pixel & offset_mask] = u32(rank)
+  }
+
   ranks
+}
+
+internal spec fn Ring.has_rank_table(self, ranks: [u32]) -> Bool {
+  opaque
+  ranks.size == @diameter * @diameter
+    and every offset, rank in ranks { rank == (@rank_of(offset) else @pixel_count()) }
 }
 
 // Returns the rank that a label for the ranks from `start` up to `end` should point at. It aims

@@ -11,6 +11,7 @@ must not panic
 must terminate
 
 import ./canvas as canvases { Canvas }
+import ./geometry { is_within }
 import ./layout {
   Start, between, count_changes, count_owned, covers, ease, edges_of, finished, is_on_the_way,
   ease_never_goes_back, edges_never_go_back, wedge_owns_its_width, width,
@@ -140,6 +141,7 @@ pub type Chart {
   // Only `show` and `animate_to` change the amounts, and nothing changes what it was made with.
   claim every method except [show, animate_to, move_to] { @amounts == old @amounts }
   claim every method { is_made_alike(self, old self) }
+  claim every method { @canvas.reach == old @canvas.reach }
 
   // Selecting, frames and flushes leave the depth alone.
   claim every method except [show, animate_to, open_remainder, close_remainder, move_to] {
@@ -193,6 +195,7 @@ pub fn Chart.new(
   claim identical(result.canvas.ring, ring) and result.categories == categories
   claim result.remainder == options.remainder and result.empty_color() == options.empty_color
   claim result.visible_minimum == (options.visible_minimum else (2 * ring.thickness))
+  claim result.canvas.reach == options.reach
   claim result.amounts.all(amount => amount == 0) and not result.is_animating()
   claim result.depth() == 0 and result.selection is none
 
@@ -455,15 +458,15 @@ pub fn Chart.highlighted(self) -> Slice? {
   slice
 }
 
-// On every frame, a pixel is faded just if a tap there names a slice other than the highlighted
-// one.
+// On every frame, a slice's pixel is faded just if a tap there names a slice other than the
+// highlighted one. The empty part never is, though a tap on it may reach a slice.
 pub proof fn only_other_slices_fade(chart: Chart, x: Int, y: Int) {
   spec ring = chart.canvas.ring
 
   require 0 <= x < chart.canvas.ring.diameter, 0 <= y < chart.canvas.ring.diameter
 
   claim if ring.rank_of(y * ring.diameter + x) is some(rank) {
-    tapped = chart.slice_at(x, y)
+    tapped = if chart.canvas.tappable(x, y) is none { none } else { chart.slice_at(x, y) }
     is_other = tapped is some(slice)
       and chart.highlighted() is some(bright)
       and slice.target() != bright.target()
@@ -593,16 +596,37 @@ pub fn Chart.slices(self) -> List<Slice> {
 // returns the slice within reach that has the fewest pixels painted now, the earlier of two that
 // tie.
 pub fn Chart.slice_at(self, x: Int, y: Int) -> Slice? {
-  // Every pixel of a slice answers, and nothing else does.
-  claim (result is not none) == (@canvas.painter(x, y) is some(wedge) and wedge <= @categories.size)
+  spec reach = @canvas.reach
+  claim if result is some(slice) { @is_accurate(slice) }
 
-  // It names the wedge that's painted there, even if another has the same color.
-  claim if result is some(slice) {
-    @canvas.painter(x, y) == @wedge_of(slice) and @is_accurate(slice)
+  // A tap on a slice names that slice, even if another has the same color or is smaller.
+  claim if @canvas.tappable(x, y) is some(wedge) {
+    result is some(slice)
+      and @wedge_of(slice) == wedge
+      and (@picture()[y * @canvas.ring.diameter + x] & 0xff_ffff) == slice.color
   }
 
+  // With no reach, nothing else answers.
+  claim if reach == 0 and @canvas.tappable(x, y) is none { result is none }
+
+  // It never names a slice that's out of reach.
   claim if result is some(slice) {
-    (@picture()[y * @canvas.ring.diameter + x] & 0xff_ffff) == slice.color
+    any column: Int {
+      any row: Int {
+        is_within(reach, column - x, row - y) and @canvas.tappable(column, row) == @wedge_of(slice)
+      }
+    }
+  }
+
+  // It names one whenever one is within reach, and a miss goes to the smallest and then the
+  // earliest.
+  claim every column: Int {
+    every row: Int {
+      if is_within(reach, column - x, row - y) and @canvas.tappable(column, row) is not none {
+        result is some(slice)
+          and (@canvas.tappable(x, y) is not none or @canvas.wins_at(@wedge_of(slice), column, row))
+      }
+    }
   }
 
   @slice(try @canvas.tapped_wedge(x, y))
@@ -611,6 +635,9 @@ pub fn Chart.slice_at(self, x: Int, y: Int) -> Slice? {
 // Returns the column and row that a label should point at, for a category's own slice or for the
 // remainder. It's a pixel that the slice has painted now, near its middle, or none if it has none.
 pub fn Chart.anchor(self, target: Target) -> (Int, Int)? {
+  // It's on the slice, and not just within reach of it.
+  claim if result is some((x, y)) { @canvas.tappable(x, y) is not none }
+
   // A tap there names the slice, and there's no anchor only if no tap would.
   claim if result is some((x, y)) { @slice_at(x, y) is some(slice) and slice.target() == target }
   claim every x: Int {
