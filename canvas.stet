@@ -195,7 +195,6 @@ fn Canvas.smallest_within_reach(self, x: Int, y: Int) -> Int? {
     }
 
     for column in max(x - @reach, 0)..min(x + @reach + 1, side) {
-      invariant if smallest is some(best) { 0 <= best < @colors.size and @reaches(best, x, y) }
       invariant every at_x: Int {
         every at_y: Int {
           if (at_y < row or (at_y == row and at_x < column))
