@@ -41,3 +41,64 @@ Music 999 and Stamps 20.
    ring is Other, and opening it fails with `:only_slice`. An earlier ticket asked for this.
 5. **An app that says `must not panic` still can't be released** if it calls a chart's methods.
    `stet prove` refused all seven calls in a small one, and passed it with `must only panic explicitly`.
+
+## 2027-01-08, a second review, at 757f36d
+Two small bugs. Neither gives a wrong share or a wrong tap.
+
+### Bugs
+1. **An app that says `must terminate` can't be released if it shows any amounts.** Add the package
+   as README.md says, and run `stet release` on this:
+   ```stet
+   must terminate
+
+   import charts/ringchart { Category, Chart, Ring }
+
+   fn main() {
+     var chart = Chart.new(Ring.new(64, 10), [Category { label: "Rent", color: 0x4f8ff7 }])
+     chart.show([100])
+     Console.print("{chart.total()}")
+   }
+   ```
+   - It should be released. SPEC.md asks for a package that other programs import, and README.md calls
+     it proved that no call runs forever. It warns only of `must not panic`.
+   - The release fails with `levels.stet:58:3: error: may-not-terminate: Can't prove that this loop
+     ends`, and "Its author needs to fix it", even after `stet prove deps`. It passes without the `must`
+     line, or without `show`. `stet add` also tells every app that the package "has 1 loop that may not
+     terminate". No call really hung.
+2. **New amounts on every frame freeze an animation that lasts more than 65,536 frames.** Show
+   [100, 900] on `Ring.new(64, 10)`. On each frame call `animate_to` over 66 s, with [900, 100] and
+   [910, 100] in turn, and then `advance(1ms)`.
+   - The first slice should grow from 186 pixels to about 1,679. Rule 6 of NOTES.md says that an
+     animation "isn't stalled by new amounts". It does grow over 65 s, or if the amounts stay the same.
+   - After 660,000 frames, which is ten times the duration, no pixel has moved. The legend says 1,679,
+     and the picture has 186. The same happens with 16 ms frames over 18 minutes, and with 6 µs frames
+     over the default 400 ms, as in a loop that doesn't wait for the screen. Few apps would meet it.
+
+### What I tried
+- Other kinds of importer. The package's own release passes, and so do `stet prove deps` and the
+  release of an app that uses it. A web page that keeps a chart in a var gives the tickets' answers.
+  An app can prove a claim of its own from the legend's, and can name, match and print each failure.
+- JavaScript against native code. 500 random charts of 60 calls each, with amounts up to about 2^62,
+  gave the same checksum of pictures, legends, taps and anchors. I didn't run Wasm or a phone model.
+- A `put` that waits and is cut off by a deadline. The next flush mends the screen.
+- 2,744 categories that open 596 levels deep. Opening them all took 1.4 s, new amounts at the bottom
+  took 4 ms, and closing them all gave the first picture back.
+- A remainder of one pixel on every ring up to 200 across. Its opacity was at least 170/255.
+
+### For the owner to decide
+These follow the written rules, but could hurt a user. The first three start from the first review's
+chart, already flushed.
+
+1. **A screen that takes only so many pixels on each frame never catches up.** Select Food, which
+   changes 1,418 pixels, and flush with a `put` that fails after 1,000. Each later flush starts the
+   whole ring again from the top, so all of 100 tries failed, and 418 pixels stayed wrong.
+2. **Going back to a saved copy of a chart leaves the screen wrong.** Copy the chart, open Other at
+   once, flush, and put the copy back, as a Back button might. The next flush sends nothing, since the
+   copy goes by its own last flush. 1,851 pixels are wrong, and a tap at (58, 32) names Rent where the
+   screen shows Coffee. README.md doesn't say that the app has to redraw from `picture()` then.
+3. **A double tap on Other can open two levels.** Open Other, and advance 150 ms. A tap at (31, 4)
+   still names Other, but now it's the inner one, and opening that leaves only Stamps.
+4. **On a thin ring, equal shares can look twice as heavy as each other,** even at the default minimum.
+   On `Ring.new(32, 2)`, the middle slice has 4 pixels in both [30, 4, 254] and [214, 4, 70]. Their
+   opacities add up to 1.8 pixels in the first, and 4.0 in the second. On `Ring.new(64, 10)`, a slice
+   of 20 pixels ranges from 17 to 20. An earlier ticket settled that rim pixels count whole.
