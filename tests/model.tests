@@ -1,6 +1,6 @@
-// Runs generated calls on a chart and on a plain model of selecting, opening and taps. The model
-// gets its boundaries from a second chart, which is only ever given the open level's amounts as new
-// ones.
+// Runs generated calls on a chart and on a plain model of selecting, opening, taps and flushes. The
+// model gets its boundaries from a second chart, which is only ever given the open level's amounts
+// as new ones.
 import ringchart { Category, Chart, NothingOpen, Options, Reach, Ring, Slice, Target }
 
 const diameter = 11
@@ -145,32 +145,84 @@ fn expect_anchors_answer_taps(chart: Chart) {
   }
 }
 
+// Beside each pixel is the look that it had when the screen last took it, or none if it's in doubt.
+type Screen {
+  pixels: List<u32> = List.filled(diameter * diameter, u32(0)),
+  looks: List<(u32, Bool)?> = List.filled(diameter * diameter, some((u32(0), false))),
+}
+
+// The screen takes so many pixels and fails on the next, which may arrive all the same.
+type Fault { after: Room, does_arrive: Bool = false }
+type Room = Int where 0 <= it <= diameter * diameter
+
+data Busy {}
+
+// Returns whether the flush succeeded.
+fn Screen.flush(edit self, edit chart: Chart, model: Model, fault: Fault?) -> Bool {
+  looks = model.looks()
+  var taken = 0, has_failed = false
+  chart.flush((x, y, pixel) => {
+    at = y * diameter + x
+    expect not has_failed
+    expect @looks[at] != looks[at]
+
+    has_failed = taken == fault?.after
+    if not has_failed or fault?.does_arrive == true { @pixels[at] = pixel }
+    @looks[at] = if has_failed { none } else { looks[at] }
+    if has_failed { fail Busy {} }
+    taken += 1
+  }) catch _ {
+    return false
+  }
+
+  expect not has_failed and @pixels == chart.picture()
+  expect @looks == looks.map(look => some(look))
+  true
+}
+
+type ScreenStep = wait | flush(Fault?)
+
 test "a chart and its screen agree with the model after every call" (
   first: [Power; count],
-  rounds: [(Step, Bool); 40],
+  rounds: [(Step, ScreenStep); 40],
   reach: Reach,
 ) {
   var chart = new_chart(reach), model = Model { flat: new_chart(), amounts: [] }
-  var screen = List.filled(diameter * diameter, u32(0))
-  var flushed = List.filled(diameter * diameter, (u32(0), false))
+  var screen = Screen {}
   take_step(:amounts(each(first, [2, 6, 1, 4, 3]), :slowly), edit chart, edit model)
-  for (step, should_flush) in rounds {
+  for (step, screen_step) in rounds {
     take_step(step, edit chart, edit model)
     expect_same(chart, model)
     expect_anchors_answer_taps(chart)
-    if not should_flush { continue }
-
-    var times_sent = List.filled(screen.size, 0)
-    chart.flush((x, y, pixel) => {
-      screen[y * diameter + x] = pixel
-      times_sent[y * diameter + x] += 1
-    })
-
-    looks = model.looks()
-    expect screen == chart.picture()
-    expect times_sent == List.filled_by(screen.size, at => Int(looks[at] != flushed[at]))
-    flushed = looks
+    match screen_step {
+      :wait => {}
+      :flush(fault) => _ = screen.flush(edit chart, model, fault)
+    }
   }
+}
+
+type Few = Int where 1 <= it <= 20
+
+test "a screen that keeps failing is sent only what it's owed, and catches up at rest" (
+  first: [Power; count],
+  rounds: [(Step, Few, Bool); 30],
+  room: Few,
+) {
+  var chart = new_chart(), model = Model { flat: new_chart(), amounts: [] }, screen = Screen {}
+  take_step(:amounts(first, :slowly), edit chart, edit model)
+  for (step, after, does_arrive) in rounds {
+    take_step(step, edit chart, edit model)
+    _ = screen.flush(edit chart, model, Fault { after, does_arrive })
+  }
+
+  while chart.is_animating() { take_step(:advance(200), edit chart, edit model) }
+
+  var owed = 0
+  for at, look in model.looks() { owed += Int(screen.looks[at] != look) }
+
+  fault = Fault { after: room }
+  for _ in 0..(owed - 1) / room { expect not screen.flush(edit chart, model, fault) }
+  expect screen.flush(edit chart, model, fault)
 }
 
 // The model's own chart has no reach. This reads its picture to find a pixel of the slice that a
