@@ -25,11 +25,12 @@ members of that level's remainder.
 8. The legend and a tapped slice have the labels and amounts that were passed in.
 9. Nothing panics, unless the caller makes one of the mistakes that README.md lists.
 10. At rest, the picture depends only on the amounts, the depth and the selection.
-11. A screen that's kept up by flushing always matches the picture. A flush sends just the pixels
-    whose owner or fading differs from the last flush, or the whole ring if that one failed.
+11. After any flush that succeeds, a screen that only this chart has drawn on matches the picture.
 12. A refusal gives its true reason and changes nothing.
 13. A tap names a slice whenever one is within reach, and never names one that's out of reach.
 14. With a reach of 0, a tap names only the slice that's painted at that spot.
+15. A flush sends just the pixels that are owed, each once, through any run of failures.
+16. At rest, a screen that takes at least one pixel on each flush catches up.
 
 ## Other rules
 ### Shares
@@ -54,6 +55,12 @@ members of that level's remainder.
 - An animation starts and ends gently. New amounts redirect it from where it is, at speed, so that the
   picture keeps up with amounts that change on every frame. If they lead to the boundaries that it's
   already moving to, it keeps its timing, unless the new duration is 0.
+
+### Flushing
+- A pixel is owed if its owner or fading differs from what the screen last took there. A new chart
+  owes all of the ring's.
+- A flush stops at once when `put` fails, and passes the failure on. The pixels before that one count
+  as sent. That one is owed until the screen takes it, even if the picture changes back.
 
 ### Reach
 - A chart's reach is set when it's made: 0 to 100 pixels, and 0 by default. Any other number is the

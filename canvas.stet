@@ -247,29 +247,16 @@ pub fn Canvas.anchor(self, wedge: Int) -> (Int, Int)? {
   (x, y)
 }
 
-// Calls `put(x, y, pixel)` for each pixel that had another owner, or none, under the earlier edges,
-// or that was faded differently under the earlier highlight.
-pub fn Canvas.each_change_since<E>(
-  self,
-  earlier: [Int],
-  earlier_highlight: Int?,
-  put: fn(Int, Int, u32) fails E,
-) fails E {
-  proved require earlier.size == @edges.size
+// A pixel's owner and fading, which decide what's painted there.
+pub data Look { wedge: Int, is_faded: Bool }
 
-  for wedge in 0..@colors.size {
-    is_all_stale = changes_fading(wedge, earlier_highlight, @highlight, @colors.size)
-    for run in stale_runs(wedge, earlier, @edges, is_all_stale) {
-      for rank in run.start..run.end {
-        (x, y, pixel) = @pixel_of(rank)
-        put(x, y, pixel)
-      }
-    }
-  }
+// The look that a wedge's pixels have now.
+pub fn Canvas.look(self, wedge: Int) -> Look {
+  Look { wedge, is_faded: is_faded(wedge, @highlight, @colors.size) }
 }
 
 // Returns a rank's column and row, and what's painted there.
-fn Canvas.pixel_of(self, rank: Int) -> (Int, Int, u32) {
+pub fn Canvas.pixel_of(self, rank: Int) -> (Int, Int, u32) {
   proved require 0 <= rank < @ring.pixel_count()
 
   offset = @ring.offset(rank)
@@ -277,7 +264,7 @@ fn Canvas.pixel_of(self, rank: Int) -> (Int, Int, u32) {
 }
 
 // The ranks from `start` up to `end`.
-type Run { start: Int, end: Int }
+pub data Run { start: Int, end: Int }
 
 fn changes_fading(wedge: Int, before: Int?, after: Int?, wedge_count: Size) -> Bool {
   before != after and is_faded(wedge, before, wedge_count) != is_faded(wedge, after, wedge_count)

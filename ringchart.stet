@@ -18,6 +18,7 @@ import ./layout {
 }
 import ./levels { Level, can_open, descend, opened }
 import ./ring as rings
+import ./screen as screens { Screen }
 import ./selection as selecting { holder_of, own_wedge, why_not_held }
 import ./shares as sharing { Shares, is_fair, is_too_small, share_out }
 
@@ -100,12 +101,9 @@ pub type Chart {
   canvas: Canvas,
   animation: Animation? = none,
   selection: Target? = none,
-
-  // The edges at the last flush. They start as zeros, so that every pixel counts as changed.
-  flushed_edges: List<Int>,
-  flushed_highlight: Int? = none,
+  screen: Screen,
 }
-  claim @amounts.size == @categories.size and @flushed_edges.size == @canvas.edges.size
+  claim @amounts.size == @categories.size and @screen.wedge_count == @canvas.colors.size
   claim @shares.sizes.size == @categories.size + 1 and @canvas.colors.size == @categories.size + 2
   claim @amounts.sum() <= Int.max_value() and @level.is_part_of(@amounts)
   claim @level.comes_from(@amounts, @canvas.ring.pixel_count(), @visible_minimum)
@@ -211,7 +209,7 @@ pub fn Chart.new(
     amounts,
     level: Level { depth: 0, amounts, total: 0 },
     shares,
-    flushed_edges: List.filled(colors.size + 1, 0),
+    screen: Screen.unknown(colors.size),
     canvas: Canvas.new(ring, colors, options.reach),
   }
 }
@@ -515,28 +513,30 @@ pub fn Chart.pixel_count(self) -> Size { @canvas.ring.pixel_count() }
 // not premultiplied, and is 0 if it's off the ring.
 pub fn Chart.picture(self) -> [u32] { @canvas.picture }
 
-// Keeps a surface of your own up to date, without copying the whole picture. It calls
-// `put(x, y, pixel)` for each pixel whose owner or fading differs from the last flush, or the
-// first time, for all of the ring's. If `put` fails, the next flush sends the whole ring again.
+// Keeps a screen of your own up to date, without copying the whole picture. It calls
+// `put(x, y, pixel)` for each pixel whose owner or fading differs from what the screen last took
+// there, which at first is all of the ring's. If `put` fails, so does the flush, at once. That
+// pixel is then owed until the screen takes it, and those before it count as sent.
 pub fn Chart.flush<E>(edit self, put: fn(Int, Int, u32) fails E) fails E {
-  claim identical(self, Chart {
-    ..old self,
-    flushed_edges: @flushed_edges,
-    flushed_highlight: @flushed_highlight,
-  })
-
-  @canvas.each_change_since(@flushed_edges, @flushed_highlight, put) catch failure {
-    @flushed_edges.fill(0)
-    fail failure
+  claim identical(self, Chart { ..old self, screen: @screen })
+  claim if succeeds {
+    every rank in 0..@pixel_count() { @screen.is_right(@canvas, rank) }
   }
 
-  @mark_flushed()
-}
+  owed = @screen.owed(@canvas)
+  if owed.is_empty() { return }
 
-// It's apart from `flush`, since claims can't rule out a panic in a generic function.
-fn Chart.mark_flushed(edit self) {
-  @flushed_edges.copy_from(@canvas.edges)
-  @flushed_highlight = @canvas.highlight
+  for run in owed {
+    for rank in run.start..run.end {
+      (x, y, pixel) = @canvas.pixel_of(rank)
+      put(x, y, pixel) catch failure {
+        @screen.record_flush(@canvas, rank)
+        fail failure
+      }
+    }
+  }
+
+  @screen.record_flush(@canvas, @pixel_count())
 }
 
 // Blends one of the picture's pixels over a background, for a surface that has no alpha.

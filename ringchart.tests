@@ -309,18 +309,21 @@ fn count_differences(a: [u32], b: [u32]) -> Int {
 
 data Unplugged {}
 
-test "a surface that failed partway through a flush gets the whole ring again" {
-  var chart = Chart.new(Ring.new(9, 2), numbered(2)), sent = 0
+test "a surface that failed partway through a move that's undone gets those pixels again" {
+  var chart = Chart.new(Ring.new(9, 2), numbered(2))
   chart.show([1, 3])
-  chart.flush((_, _, _) => { sent += 1 })
-  expect sent == chart.pixel_count()
+  expect chart.play(:flush) == chart.pixel_count()
 
+  var tried = List<(Int, Int)>(), resent = List<(Int, Int)>()
   chart.show([3, 1])
-  expect chart.flush((_, y, _) => if y == 8 { fail Unplugged {} }) fails Unplugged {}
+  expect chart.flush((x, y, _) => {
+    tried.push((x, y))
+    if y == 8 { fail Unplugged {} }
+  }) fails Unplugged {}
 
   chart.show([1, 3])
-  chart.flush((_, _, _) => { sent += 1 })
-  expect sent == 2 * chart.pixel_count()
+  chart.flush((x, y, _) => resent.push((x, y)))
+  expect resent == tried
 }
 
 test "a flush leaves the surface right, wherever earlier ones failed" (rounds: [(Step, u8?); 12]) {
