@@ -90,3 +90,20 @@ test "a flush that's cut off by a deadline owes the pixel that it was sending, a
   expect app.flush() == if is_undone { 1001 } else { 418 }
   expect app.is_up_to_date()
 }
+
+fn App.color_at(self, x: Int, y: Int) -> u32 { @screen[y * 64 + x] & 0xff_ffff }
+
+test "going back to a saved chart leaves the screen right, once the chart is told" {
+  var app = flushed_app()
+  saved = copy app.chart
+  app.chart.open_remainder(0s)
+  _ = app.flush()
+  app.chart = saved
+  expect app.chart.slice_at(58, 32)?.label == "Rent"
+  expect labels[app.color_at(58, 32) - 1] == "Coffee"
+
+  // There's no way to tell it yet.
+  expect app.flush() == 1864
+  expect labels[app.color_at(58, 32) - 1] == "Rent" and app.is_up_to_date()
+  expect app.flush() == 0
+}
