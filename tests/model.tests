@@ -180,7 +180,15 @@ fn Screen.flush(edit self, edit chart: Chart, model: Model, fault: Fault?) -> Bo
   true
 }
 
-type ScreenStep = wait | flush(Fault?)
+// Tells the chart that the screen is unknown, which puts all of the ring's pixels in doubt.
+fn Screen.forget(edit self, chart: Chart) {
+  // There's no way to tell it yet.
+  for at, pixel in chart.picture() {
+    if pixel != 0 { @looks[at] = none }
+  }
+}
+
+type ScreenStep = wait | flush(Fault?) | save | go_back | draw_over_ring(u32)
 
 test "a chart and its screen agree with the model after every call" (
   first: [Power; count],
@@ -190,6 +198,7 @@ test "a chart and its screen agree with the model after every call" (
   var chart = new_chart(reach), model = Model { flat: new_chart(), amounts: [] }
   var screen = Screen {}
   take_step(:amounts(each(first, [2, 6, 1, 4, 3]), :slowly), edit chart, edit model)
+  var saved = (chart, model)
   for (step, screen_step) in rounds {
     take_step(step, edit chart, edit model)
     expect_same(chart, model)
@@ -197,6 +206,15 @@ test "a chart and its screen agree with the model after every call" (
     match screen_step {
       :wait => {}
       :flush(fault) => _ = screen.flush(edit chart, model, fault)
+      :save => saved = (chart, model)
+      :go_back => {
+        (chart, model) = saved
+        screen.forget(chart)
+      }
+      :draw_over_ring(other) => {
+        screen.pixels = chart.picture().map(pixel => if pixel == 0 { 0 } else { other })
+        screen.forget(chart)
+      }
     }
   }
 }
