@@ -26,6 +26,7 @@ members of that level's remainder.
 9. Nothing panics, unless the caller makes one of the mistakes that README.md lists.
 10. At rest, the picture depends only on the amounts, the depth and the selection.
 11. After any flush that succeeds, a screen that only this chart has drawn on matches the picture.
+    So does any screen's ring, once the chart has been told that it's unknown and a flush succeeds.
 12. A refusal gives its true reason and changes nothing.
 13. A tap names a slice whenever one is within reach, and never names one that's out of reach.
 14. With a reach of 0, a tap names only the slice that's painted at that spot.
@@ -58,7 +59,7 @@ members of that level's remainder.
 
 ### Flushing
 - A pixel is owed if its owner or fading differs from what the screen last took there. A new chart
-  owes all of the ring's.
+  owes all of the ring's, as does one that's told that the screen is unknown.
 - A flush stops at once when `put` fails, and passes the failure on. The pixels before that one count
   as sent. That one is owed until the screen takes it, even if the picture changes back.
 

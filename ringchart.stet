@@ -539,6 +539,15 @@ pub fn Chart.flush<E>(edit self, put: fn(Int, Int, u32) fails E) fails E {
   @screen.record_flush(@canvas, @pixel_count())
 }
 
+// Tells the chart that the screen's contents are unknown, so that all of the ring's pixels are
+// owed. Call it after going back to a copy of a chart, and whenever anything else has drawn there.
+pub fn Chart.forget_screen(edit self) {
+  claim identical(self, Chart { ..old self, screen: @screen })
+  claim every rank in 0..@pixel_count() { not @screen.is_right(@canvas, rank) }
+
+  @screen = Screen.unknown(@canvas.colors.size)
+}
+
 // Blends one of the picture's pixels over a background, for a surface that has no alpha.
 pub fn blend(pixel: u32, background: Color) -> Color {
   alpha = pixel >> 24

@@ -181,8 +181,8 @@ fn Screen.flush(edit self, edit chart: Chart, model: Model, fault: Fault?) -> Bo
 }
 
 // Tells the chart that the screen is unknown, which puts all of the ring's pixels in doubt.
-fn Screen.forget(edit self, chart: Chart) {
-  // There's no way to tell it yet.
+fn Screen.forget(edit self, edit chart: Chart) {
+  chart.forget_screen()
   for at, pixel in chart.picture() {
     if pixel != 0 { @looks[at] = none }
   }
@@ -209,11 +209,11 @@ test "a chart and its screen agree with the model after every call" (
       :save => saved = (chart, model)
       :go_back => {
         (chart, model) = saved
-        screen.forget(chart)
+        screen.forget(edit chart)
       }
       :draw_over_ring(other) => {
         screen.pixels = chart.picture().map(pixel => if pixel == 0 { 0 } else { other })
-        screen.forget(chart)
+        screen.forget(edit chart)
       }
     }
   }

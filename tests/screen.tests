@@ -1,4 +1,4 @@
-// Flushing to screens that fall behind, as an app sees it.
+// Flushing to screens that fall behind or are drawn over, as an app sees it.
 import ringchart { Category, Chart, Options, Ring, Target }
 import tasks
 
@@ -102,8 +102,28 @@ test "going back to a saved chart leaves the screen right, once the chart is tol
   expect app.chart.slice_at(58, 32)?.label == "Rent"
   expect labels[app.color_at(58, 32) - 1] == "Coffee"
 
-  // There's no way to tell it yet.
+  for _ in 0..each(1, 2) { app.chart.forget_screen() }
   expect app.flush() == 1864
   expect labels[app.color_at(58, 32) - 1] == "Rent" and app.is_up_to_date()
   expect app.flush() == 0
+}
+
+test "forgetting the screen changes no frame, tap, anchor or selection" {
+  var app = flushed_app()
+  app.chart.select(food)
+  app.chart.animate_to([45_000, 152_340, 900, 11_850, 999, 20])
+  var untold = copy app.chart
+  while untold.is_animating() {
+    app.chart.forget_screen()
+    expect app.chart.advance(16ms) == untold.advance(16ms)
+    expect app.chart.picture() == untold.picture()
+    expect app.chart.is_animating() == untold.is_animating()
+    expect app.chart.highlighted()?.label == "Food"
+    for x in -5..69 { expect app.chart.slice_at(x, 5) == untold.slice_at(x, 5) }
+    for slice in untold.slices() {
+      expect app.chart.anchor(slice.target()) == untold.anchor(slice.target())
+    }
+
+    expect app.flush() == 1864
+  }
 }
