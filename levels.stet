@@ -55,9 +55,11 @@ pub fn descend(amounts: [Int], depth: Int, pixels: Size, minimum: Int) -> Level 
   }
 
   var level = Level { depth: 0, total: add_up(amounts), amounts }
-  while level.depth < depth {
+
+  // An app that says `must terminate` can't prove that a `while` here would end.
+  for reached in 0..depth {
     // Each pass starts from a level that these amounts really open to.
-    invariant level.depth <= depth and level.is_part_of(amounts)
+    invariant level.depth == reached and level.is_part_of(amounts)
     invariant level.comes_from(amounts, pixels, minimum)
 
     level = level.open(pixels, minimum) else break
