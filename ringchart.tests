@@ -148,6 +148,49 @@ test "amounts that change a little on every frame don't stall the animation" {
   expect chart.painted(1) <= 1310
 }
 
+test "amounts that change on every frame don't stall an animation of very many frames" {
+  set_time_limit(120s)
+  (duration, frame_time, frames) = each((66s, 1ms, 66_000), (400ms, 6us, 66_667))
+  var chart = Chart.new(Ring.new(64, 10), numbered(2))
+  chart.show([100, 900])
+  expect chart.painted(1) == 186
+  for frame in 1..=10 * frames {
+    chart.animate_to([910 - frame % 2 * 10, 100], duration)
+    _ = chart.advance(frame_time)
+    if frame == frames { expect chart.painted(1) >= 933 }
+  }
+
+  expect chart.painted(1) is 1678 | 1679
+}
+
+test "frames of no time move nothing, even after one that was too short to" {
+  var chart = Chart.new(Ring.new(64, 10), numbered(2))
+  chart.show([100, 900])
+  chart.animate_to([910, 100], 66s)
+  expect chart.advance(each(0s, 1ms)) == 0
+  for frame in 0..100 {
+    chart.animate_to([900 + frame % 2 * 10, 100], 66s)
+    expect chart.advance(0s) == 0
+  }
+
+  expect chart.painted(1) == 186
+}
+
+test "a long animation follows its curve exactly, from rest and when it's redirected once" {
+  var chart = Chart.new(Ring.new(64, 10), numbered(2))
+  chart.animate_to([1, 1], 66s)
+  _ = chart.advance(1ms)
+  chart.show([100, 900])
+  for (amounts, start) in [([900, 100], Start.from_rest), ([10, 990], Start.at_speed)] {
+    chart.animate_to(amounts, 66s)
+    (from, to) = (copy chart.canvas.edges, edges_of(chart.shares.sizes, chart.pixel_count()))
+    for frame in 1..=10_000 {
+      _ = chart.advance(500us)
+      expect chart.canvas.edges == between(from, to, ease(frame * 500us, 66s, start))
+    }
+  }
+}
+
 type FrameMs = Int where 1 <= it <= 100
 
 test "the picture catches up with amounts that never stop changing" (
