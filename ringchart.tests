@@ -218,6 +218,40 @@ test "the picture catches up with amounts that never stop changing" (
   }
 }
 
+// Times are drawn as powers of 2, from a microsecond up to the longest Duration.
+type Magnitude = Int where 0 <= it <= 60
+
+test "the picture catches up with new amounts, for any durations and any frames that take time" (
+  start: [u8; 4],
+  targets: [[u8; 3]; 2],
+  paces: [(Magnitude, Magnitude); 2],
+) {
+  var chart = Chart.new(Ring.new(13, 4), numbered(4))
+
+  // Only one of the targets has the first category, so each always redirects the other.
+  amounts = [[0] + targets[0].map(n => Int(n)), [800] + targets[1].map(n => Int(n))]
+  var layouts = List<List<Int>>()
+  for target in amounts {
+    chart.show(target)
+    layouts.push(chart.canvas.edges)
+  }
+
+  // Amounts that lead to what's painted end an animation, so that the next one starts from rest.
+  passes_start = each(false, true)
+  _ = chart.play(:show(start))
+  for frame in 0..=2 * chart.pixel_count() {
+    (duration, frame_time) = paces[frame % 2]
+    if passes_start { _ = chart.play(:animate_to(start)) }
+    chart.animate_to(amounts[frame % 2], (1 << duration) * 1us)
+    expect chart.advance(0s) == 0
+    _ = chart.advance((1 << frame_time) * 1us)
+  }
+
+  for i, edge in chart.canvas.edges {
+    expect layouts.any(edges => edges[i] <= edge) and layouts.any(edges => edges[i] >= edge)
+  }
+}
+
 test "a slice that's shrinking into the remainder still answers with its real amount" {
   var chart = Chart.new(Ring.new(20, 5), numbered(2))
   chart.show([7, 7])
