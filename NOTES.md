@@ -20,7 +20,7 @@ members of that level's remainder.
 5. A tap names the slice that's painted at that spot, even if it's faded or in the middle of an
    animation, and whatever the reach. So a tap on a slice's anchor names that slice, on every frame.
 6. Only the pixels whose owner or fading changes are rewritten. An animation never goes backward, and
-   isn't stalled by new amounts.
+   new amounts never stall it, for any duration and any frames in which time passes.
 7. Each slice is one wedge: the ring's pixels are ranked clockwise, each of them once.
 8. The legend and a tapped slice have the labels and amounts that were passed in.
 9. Nothing panics, unless the caller makes one of the mistakes that README.md lists.
@@ -57,6 +57,9 @@ members of that level's remainder.
 - An animation starts and ends gently. New amounts redirect it from where it is, at speed, so that the
   picture keeps up with amounts that change on every frame. If they lead to the boundaries that it's
   already moving to, it keeps its timing, unless the new duration is 0.
+- If the last frame was too short for its animation to get going, the next animation takes its first
+  step, of at least a pixel, as soon as any time passes. So with new amounts on every such frame, the
+  picture may arrive well before the duration is up.
 
 ### Flushing
 - A pixel is owed if its owner or fading differs from what the screen last took there. A new chart

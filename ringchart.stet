@@ -13,8 +13,8 @@ must terminate
 import ./canvas as canvases { Canvas }
 import ./geometry { is_within }
 import ./layout {
-  Start, between, count_changes, count_owned, covers, ease, edges_of, finished, is_on_the_way,
-  ease_never_goes_back, edges_never_go_back, wedge_owns_its_width, width,
+  Progress, Start, between, count_changes, count_owned, covers, ease, edges_of, finished,
+  is_on_the_way, ease_never_goes_back, edges_never_go_back, wedge_owns_its_width, width,
 }
 import ./levels { Level, can_open, descend, opened }
 import ./ring as rings
@@ -102,6 +102,9 @@ pub type Chart {
   animation: Animation? = none,
   selection: Target? = none,
   screen: Screen,
+
+  // Whether the last frame that took time was too short for its animation's curve to leave 0.
+  is_stalled: Bool = false,
 }
   claim @amounts.size == @categories.size and @screen.wedge_count == @canvas.colors.size
   claim @shares.sizes.size == @categories.size + 1 and @canvas.colors.size == @categories.size + 2
@@ -125,8 +128,8 @@ pub type Chart {
   }
 
   // What's painted is as far along as the animation is.
-  claim if @animation is some(Animation { from, to, duration, start, elapsed }) {
-    @canvas.edges == between(from, to, ease(elapsed, duration, start))
+  claim if @animation is some(animation) {
+    @canvas.edges == between(animation.from, animation.to, animation.progress())
   }
 
   // A slice holds whatever is selected, and that's the one that's painted as highlighted.
@@ -179,9 +182,17 @@ type Animation {
   to: List<Int>,
   duration: Duration,
   start: Start,
+  follows_stall: Bool,
   elapsed: Duration = 0s,
 }
   claim @elapsed >= 0s
+
+// After a stall, it takes its first step as soon as any time passes. Otherwise new amounts on every
+// frame could replace each animation before it had moved.
+fn Animation.progress(self) -> Progress {
+  eased = ease(@elapsed, @duration, @start)
+  if eased == 0 and @follows_stall and @elapsed > 0s { 1 } else { eased }
+}
 
 // Makes a chart in which nothing has been spent. Its slices will run clockwise from twelve o'clock
 // in the order of `categories`, with the remainder last.
@@ -328,6 +339,7 @@ fn Chart.move_to(edit self, amounts: [Int], depth: Int, duration: Duration) fail
   if highlight is none { @selection = none }
 
   to = edges_of(@shares.sizes, pixels)
+  if duration == 0s { @is_stalled = false }
   if duration == 0s or to == @canvas.edges {
     @animation = none
     _ = @canvas.repaint(to, highlight)
@@ -340,7 +352,7 @@ fn Chart.move_to(edit self, amounts: [Int], depth: Int, duration: Duration) fail
   if @animation is some(running) and running.to == to { return }
 
   start: Start = if @animation is none { :from_rest } else { :at_speed }
-  @animation = Animation { from: @canvas.edges, to, duration, start }
+  @animation = Animation { from: @canvas.edges, to, duration, start, follows_stall: @is_stalled }
 }
 
 // Whether it's at this depth, or short of it at the deepest level that its amounts allow.
@@ -353,13 +365,16 @@ spec fn Chart.is_opened_toward(self, depth: Int) -> Bool {
 // if it was already on its way to the same place.
 spec fn Chart.sets_off_from(self, before: Chart, duration: Duration) -> Bool {
   if duration == 0s { return @animation is none }
-  if @canvas.edges != before.canvas.edges { return false }
+  if @canvas.edges != before.canvas.edges or @is_stalled != before.is_stalled { return false }
 
   started = @animation else return true
   if before.animation is some(running) and running.to == started.to {
     started == running
   } else {
-    started.from == @canvas.edges and started.duration == duration and started.elapsed == 0s
+    started.from == @canvas.edges
+      and started.duration == duration
+      and started.elapsed == 0s
+      and started.follows_stall == @is_stalled
   }
 }
 
@@ -386,18 +401,28 @@ pub fn Chart.advance(edit self, elapsed: Duration) -> Int {
     @animation is none
   }
 
+  // An animation's first frame that takes time moves each boundary that has somewhere to go, or
+  // else it's a stall. That can't happen to one that follows a stall.
+  claim if old @animation is some(running) and running.elapsed == 0s and elapsed > 0s {
+    (@is_stalled and not running.follows_stall)
+      or every i, edge in @canvas.edges { edge != (old @canvas.edges)[i] or edge == running.to[i] }
+  }
+
+  claim if elapsed == 0s { @is_stalled == old @is_stalled }
+
+  if elapsed > 0s {
+    @is_stalled = @animation is some(running)
+      and ease(running.elapsed + elapsed, running.duration, running.start) == 0
+  }
+
   edit animation = @animation else return 0
   spec earlier = animation.elapsed
+  spec earlier_progress = animation.progress()
   animation.elapsed += elapsed
-  progress = ease(animation.elapsed, animation.duration, animation.start)
+  progress = animation.progress()
   edges = between(animation.from, animation.to, progress)
   proof ease_never_goes_back(earlier, animation.elapsed, animation.duration, animation.start)
-  proof edges_never_go_back(
-    animation.from,
-    animation.to,
-    ease(earlier, animation.duration, animation.start),
-    progress,
-  )
+  proof edges_never_go_back(animation.from, animation.to, earlier_progress, progress)
   if progress == finished { @animation = none }
   @canvas.repaint(edges, @canvas.highlight)
 }
