@@ -48,3 +48,4 @@ calls='chart.animate_to([0])
 release 'must terminate' 'chart.show([100])' 100
 release 'must terminate' "$calls
   chart.show([100])" 100
+release 'must not panic' 'chart.show([100])' 100
