@@ -9,7 +9,7 @@ cd "$app"
 
 stet new . tool empty
 stet add "$package" charts/ringchart > log.txt 2>&1 || { cat log.txt; exit 1; }
-if grep 'may not terminate' log.txt; then exit 1; fi
+if grep 'may not terminate\|could panic' log.txt; then exit 1; fi
 rm -f src/main.tests
 
 # Takes the `must` line, the calls to make on a chart of just Rent, and the total that they leave.
@@ -30,22 +30,29 @@ END
   [ "$(out/main)" = "$3" ]
 }
 
-# Each of the package's other calls, with none of the caller's mistakes.
-calls='chart.animate_to([0])
+# The package's calls, one on each line. They make none of the caller's mistakes, and leave a total of 0.
+calls='chart.show([0])
+  chart.animate_to([Env.args().size])
   _ = chart.advance(16ms)
-  chart.select(:category(0)) catch e { Log.line("{e}") }
+  chart.select(:category(Env.args().size)) catch e { Log.line("{e}") }
   chart.clear_selection()
   chart.open_remainder() catch e { Log.line("{e}") }
   chart.close_remainder() catch e { Log.line("{e}") }
   chart.flush((_, _, pixel) => { _ = ringchart.blend(pixel, 0xffffff) })
+  chart.flush((_, y, _) => if y > 9 { fail ringchart.NothingOpen {} }) catch _ {}
   chart.forget_screen()
   _ = chart.slices()
-  _ = chart.slice_at(58, 32)
-  _ = chart.anchor(:category(0))
+  _ = chart.slice_at(Env.args().size, 32)
+  _ = chart.anchor(:category(Env.args().size))
   _ = chart.highlighted()?.target()
   _ = (chart.picture(), chart.is_animating(), chart.depth(), chart.pixel_count(), chart.category_count())'
 
-release 'must terminate' 'chart.show([100])' 100
-release 'must terminate' "$calls
-  chart.show([100])" 100
-release 'must not panic' 'chart.show([100])' 100
+for must in 'must terminate' 'must not panic'; do
+  release "$must" 'chart.show([100])' 100
+  release "$must" "$calls" 0
+done
+
+# An app that makes fewer calls proves fewer claims, so each proof has less to go on.
+echo "$calls" | while read -r call; do
+  release "$(printf 'must not panic\nmust terminate')" "$call" 0
+done
