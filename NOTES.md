@@ -32,7 +32,8 @@ members of that level's remainder.
 14. With a reach of 0, a tap names only the slice that's painted at that spot.
 15. A flush sends just the pixels that are owed, each once, through any run of failures.
 16. At rest, a screen that takes at least one pixel on each flush catches up.
-17. An app that says `must terminate` can be released, whichever calls it makes.
+17. An app that says `must terminate` can be released, whichever calls it makes. So can one that says
+    `must not panic`, if it makes none of the caller's mistakes.
 
 ## Other rules
 ### Shares

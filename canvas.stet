@@ -102,7 +102,7 @@ pub fn Canvas.new(take ring: Ring, take colors: List<Color>, reach: Reach = 0) -
 
 // Repaints each pixel whose owner or fading changes, once, and returns how many there were.
 pub fn Canvas.repaint(edit self, edges: [Int], highlight: Int?) -> Int {
-  proved require edges.size == @edges.size, covers(edges, @ring.pixel_count())
+  proved require edges.size == @edges.size, covers(edges, @ring.rank_count())
   claim @edges == edges and @highlight == highlight
   claim identical(@ring, old @ring) and @colors == old @colors and @reach == old @reach
   claim if highlight == old @highlight {
@@ -257,7 +257,7 @@ pub fn Canvas.look(self, wedge: Int) -> Look {
 
 // Returns a rank's column and row, and what's painted there.
 pub fn Canvas.pixel_of(self, rank: Int) -> (Int, Int, u32) {
-  proved require 0 <= rank < @ring.pixel_count()
+  proved require 0 <= rank < @ring.rank_count()
 
   offset = @ring.offset(rank)
   (offset % @ring.diameter, offset / @ring.diameter, @picture[offset])

@@ -1,6 +1,6 @@
 // Works out what a ring stands for once its remainder has been opened some number of times.
 
-import ./shares { BadAmounts, add_up, is_below_minimum, is_too_small }
+import ./shares { BadAmounts, add_up, is_below_minimum, is_too_small, max_int }
 
 // It has an amount for every category, which is 0 for those that are outside the level.
 pub data Level { depth: Int, amounts: List<Int>, total: Int }
@@ -36,7 +36,7 @@ pub spec fn Level.comes_from(self, amounts: [Int], pixels: Int, minimum: Int) ->
 pub spec fn Level.is_part_of(self, amounts: [Int]) -> Bool {
   @amounts.size == amounts.size
     and @total == @amounts.sum()
-    and 0 <= @depth <= Int.max_value() - @total
+    and 0 <= @depth <= max_int - @total
     and every i, amount in @amounts { amounts[i] >= 0 and (amount == 0 or amount == amounts[i]) }
 }
 

@@ -103,9 +103,13 @@ pub fn Ring.new(diameter: Int, thickness: Int) -> Ring fails BadShape {
 // How many pixels the ring has to share out, counting the partly covered ones on its rims.
 pub fn Ring.pixel_count(self) -> Size { @ranked.size }
 
+// The same, for a `proved require`. If one calls ordinary code, an app's proofs have to assume that
+// the call returns, and then they can't satisfy its `must not panic`.
+internal spec fn Ring.rank_count(self) -> Int { @ranked.size }
+
 // Where the pixel of this rank is in the picture, counting row by row.
 internal fn Ring.offset(self, rank: Int) -> Int {
-  proved require 0 <= rank < @pixel_count()
+  proved require 0 <= rank < @rank_count()
 
   @ranked[rank] & offset_mask
 }
@@ -220,7 +224,7 @@ internal spec fn Ring.has_rank_table(self, ranks: [u32]) -> Bool {
 // Returns the rank that a label for the ranks from `start` up to `end` should point at. It aims
 // midway between the rims, on the ray through the middle rank.
 internal fn Ring.anchor_rank(self, start: Int, end: Int) -> Int {
-  proved require 0 <= start < end <= @pixel_count()
+  proved require 0 <= start < end <= @rank_count()
   claim start <= result < end
 
   middle = start + (end - start - 1) / 2
@@ -237,7 +241,7 @@ internal fn Ring.anchor_rank(self, start: Int, end: Int) -> Int {
 }
 
 fn Ring.direction_of(self, rank: Int) -> Direction {
-  proved require 0 <= rank < @pixel_count()
+  proved require 0 <= rank < @rank_count()
   claim result.spot().is_pixel(@diameter) and result.spot().distance_squared() > 0
 
   direction_to(@offset(rank), @diameter)

@@ -315,7 +315,7 @@ pub fn Chart.close_remainder(edit self, duration: Duration = 400ms) fails Nothin
 
 // Every change to the legend goes through here.
 fn Chart.move_to(edit self, amounts: [Int], depth: Int, duration: Duration) fails BadAmounts {
-  proved require amounts.size == @category_count(), depth >= 0, duration >= 0s
+  proved require amounts.size == @categories.size, depth >= 0, duration >= 0s
   claim succeeds == (amounts.all(amount => amount >= 0) and amounts.sum() <= Int.max_value())
   claim if fails reason { reason.is_true_of(amounts) and identical(self, old self) }
   claim if succeeds { @amounts == amounts and @is_opened_toward(depth) }

@@ -94,7 +94,7 @@ fn Patch.right_part(self, canvas: Canvas) -> Run? {
 // Records a flush that stopped at this rank. The screen now looks like the canvas before it, and as
 // it did after it. The pixel at `stop` itself may or may not have arrived.
 pub fn Screen.record_flush(edit self, canvas: Canvas, stop: Int) {
-  proved require @wedge_count == canvas.colors.size, 0 <= stop <= canvas.edges[@wedge_count]
+  proved require @wedge_count == canvas.colors.size, 0 <= stop <= canvas.ring.rank_count()
   claim @wedge_count == old @wedge_count
   claim every rank in 0..canvas.ring.pixel_count() {
     every look: Look {
@@ -114,7 +114,7 @@ pub fn Screen.record_flush(edit self, canvas: Canvas, stop: Int) {
 
 // Replaces the patches with the canvas's wedges, as far as `stop`.
 fn copy_wedges(canvas: Canvas, stop: Int, edit patches: List<Patch>) {
-  proved require 0 <= stop <= canvas.edges[canvas.colors.size]
+  proved require 0 <= stop <= canvas.ring.rank_count()
   claim are_in_order(patches, canvas.colors.size) and every patch in patches { patch.end <= stop }
   claim every rank in 0..canvas.ring.pixel_count() {
     every look: Look {

@@ -4,6 +4,9 @@ part proofs/shares
 
 const max_list_size = 1 << 48
 
+// A `proved require` mustn't call ordinary code, not even this. `Ring.rank_count` says why.
+pub const max_int = Int.max_value()
+
 // What each slice stands for, and how many pixels it gets. Both lists have an item for each
 // category, which is 0 if it has no slice of its own, and then one for the remainder.
 pub data Shares { amounts: List<Int>, sizes: List<Int> }
@@ -239,7 +242,7 @@ fn priority(amount: Int, total: Int, pixels: Size) -> u64 {
 // equal priorities wins.
 fn hand_out(spare: Int, priorities: [u64], edit sizes: [Int]) {
   proved require sizes.size == priorities.size, 0 <= spare <= priorities.count(p => p > 0)
-  proved require sizes.all(size => size < Int.max_value())
+  proved require sizes.all(size => size < max_int)
   spec before = old sizes
   claim sizes.sum() == before.sum() + spare
   claim every i, size in sizes {

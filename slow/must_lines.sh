@@ -30,7 +30,7 @@ END
   [ "$(out/main)" = "$3" ]
 }
 
-# The package's calls, one on each line. They make none of the caller's mistakes, and leave a total of 0.
+# The package's calls. Each line makes none of the caller's mistakes, and leaves a total of 0.
 calls='chart.show([0])
   chart.animate_to([Env.args().size])
   _ = chart.advance(16ms)
@@ -45,12 +45,19 @@ calls='chart.show([0])
   _ = chart.slice_at(Env.args().size, 32)
   _ = chart.anchor(:category(Env.args().size))
   _ = chart.highlighted()?.target()
-  _ = (chart.picture(), chart.is_animating(), chart.depth(), chart.pixel_count(), chart.category_count())'
+  _ = (chart.picture(), chart.is_animating(), chart.depth())
+  _ = (chart.pixel_count(), chart.category_count())'
 
 for must in 'must terminate' 'must not panic'; do
   release "$must" 'chart.show([100])' 100
   release "$must" "$calls" 0
 done
+
+# The package's claims name these too, and it can matter whether an app really calls them.
+release 'must not panic' "$calls
+  (n, xs) = (Env.args().size, List.filled(Env.args().size, 1))
+  _ = (Int.max_value(), Int.min_value(), min(n, 1), max(n, 1), n.abs(), n.ceil_div(3))
+  _ = (xs.all(x => x > 0), xs.count(x => x > 0), xs.get(n), xs.has(n), xs.find_where(x => x > 0))" 0
 
 # An app that makes fewer calls proves fewer claims, so each proof has less to go on.
 echo "$calls" | while read -r call; do
