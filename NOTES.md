@@ -1,12 +1,5 @@
 # Notes
 
-## Open questions
-- Should a tap right on one slice go to a smaller one that's within reach? The ticket on reach gives a
-  tap that "could mean more than one slice" to the smallest. But SPEC.md and rule 5 say that a tap
-  always names what's painted at that spot, and the ticket doesn't lift that. So the painted slice
-  wins, and a thin slice gains taps only from the hole, the outside and the ring's empty part. If it
-  took them from its neighbors too, a tap on a slice's anchor could name another slice.
-
 ## Rules that must always hold
 A level is what the ring stands for: every category at depth 0, and one depth further, just the
 members of that level's remainder.
