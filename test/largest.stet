@@ -1,6 +1,6 @@
 // Animates a million categories on the largest ring, with nearly the largest total, and counts what
 // was really painted. Then it opens the remainder as far as it goes, and counts again at each
-// depth.
+// depth. A screen falls behind the first animation, and has to catch up.
 import ringchart { Category, Chart, Options, Ring, Slice }
 
 const diameter = 4096
@@ -15,7 +15,7 @@ fn main() {
   amounts = List.filled_by(count, i => i * 7919 % count * 18_000_000)
   chart.show(amounts.reversed())
   chart.animate_to(amounts)
-  while chart.is_animating() { _ = chart.advance(100ms) }
+  animate_on_slow_screen(edit chart)
   check_painting(chart, amounts.sum())
 
   start = copy chart.picture()
@@ -34,6 +34,37 @@ fn main() {
   while chart.depth() > 0 { chart.close_remainder(0s) }
   chart.clear_selection()
   if chart.picture() != start { panic("closing didn't bring the first picture back") }
+}
+
+fn animate_on_slow_screen(edit chart: Chart) {
+  // It takes less of each frame than of the last, so it ends with parts of them all.
+  var screen = List.filled(diameter * diameter, u32(0)), room = chart.pixel_count()
+  while chart.is_animating() {
+    _ = chart.advance(100ms)
+    room /= 2
+    _ = flush(edit chart, edit screen, room)
+  }
+
+  for _ in 1..chart.pixel_count().ceil_div(room) { _ = flush(edit chart, edit screen, room) }
+  if not flush(edit chart, edit screen, room) or screen != chart.picture() {
+    panic("the screen didn't catch up")
+  }
+}
+
+data Busy {}
+
+// Returns whether all that was owed fitted in `room` pixels.
+fn flush(edit chart: Chart, edit screen: [u32], room: Int) -> Bool {
+  var taken = List<(Int, Int, u32)>(), did_fit = true
+  chart.flush((x, y, pixel) => {
+    if taken.size == room { fail Busy {} }
+    taken.push((x, y, pixel))
+  }) catch _ {
+    did_fit = false
+  }
+
+  for (x, y, pixel) in taken { screen[y * diameter + x] = pixel }
+  did_fit
 }
 
 fn check_painting(chart: Chart, total: Int) {
