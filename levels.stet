@@ -58,8 +58,9 @@ pub fn descend(amounts: [Int], depth: Int, pixels: Size, minimum: Int) -> Level 
 
   // An app that says `must terminate` can't prove that a `while` here would end.
   for reached in 0..depth {
-    // Each pass starts from a level that these amounts really open to.
     invariant level.depth == reached and level.is_part_of(amounts)
+
+    // Each pass starts from a level that these amounts really open to.
     invariant level.comes_from(amounts, pixels, minimum)
 
     level = level.open(pixels, minimum) else break

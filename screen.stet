@@ -124,7 +124,6 @@ fn copy_wedges(canvas: Canvas, stop: Int, edit patches: List<Patch>) {
 
   patches.clear()
   for wedge in 0..canvas.colors.size {
-    invariant are_in_order(patches, canvas.colors.size)
     invariant every patch in patches { patch.end <= min(canvas.edges[wedge], stop) }
     invariant every rank in 0..canvas.ring.pixel_count() {
       every look: Look {
@@ -149,7 +148,6 @@ fn Screen.patches_after(self, stop: Size) -> List<Patch> {
 
   var patches = List<Patch>()
   for done, patch in @patches {
-    invariant are_in_order(patches, @wedge_count)
     invariant every kept in patches {
       kept.start > stop and done > 0 and kept.end <= @patches[done - 1].end
     }

@@ -208,6 +208,7 @@ fn apportion(amounts: [Int], total: Int, pixels: Size) -> List<Int> {
       }
     }
   } by {
+    // That's arithmetic on just the two amounts.
     larger_goes_first(amounts[i], amounts[j], total, pixels)
   }
 
@@ -217,6 +218,7 @@ fn apportion(amounts: [Int], total: Int, pixels: Size) -> List<Int> {
   prove every i, amount in amounts {
     wholes[i] >= 0 and is_fair(sizes[i], amount, total, pixels)
   } by {
+    // A spare pixel only goes to an amount that lost something by rounding.
     rounds_fairly(amount, sizes[i] - wholes[i], total, pixels)
   }
 

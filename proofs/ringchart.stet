@@ -50,6 +50,8 @@ proof fn legend_has_wedge(chart: Chart, wedge: Int) {
   }
 
   due_wedges_are_listed(chart, wedge, chart.categories.size + 1)
+
+  // The wedge's position in the legend gives the slice.
   if chart.slices().map(slice => chart.wedge_of(slice)).find(wedge) is some(at) {
     prove chart.wedge_of(chart.slices()[at]) == wedge
   }
@@ -79,11 +81,14 @@ proof fn remainder_decides_opening(chart: Chart) {
     chart.pixel_count(),
     chart.visible_minimum,
   )
+
+  // The remainder has money just if it's due.
   due_slices_have_pixels(chart, count)
   spec kept = chart.shares.amounts[..count]
   prove every index in 0..count {
     kept[index] >= 0 and chart.is_due(index) == (kept[index] > 0)
   } by {
+    // So has each category's own slice.
     due_slices_have_pixels(chart, index)
   }
 
