@@ -250,6 +250,14 @@ pub fn Canvas.anchor(self, wedge: Int) -> (Int, Int)? {
 // A pixel's owner and fading, which decide what's painted there.
 pub data Look { wedge: Int, is_faded: Bool }
 
+// The look that's painted at a rank, by the claim on `picture`.
+pub spec fn Canvas.look_at(self, rank: Int) -> Look {
+  require 0 <= rank < @ring.rank_count()
+
+  wedge = owner_of(@edges, rank)
+  Look { wedge, is_faded: is_faded(wedge, @highlight, @colors.size) }
+}
+
 // The look that a wedge's pixels have now.
 pub fn Canvas.look(self, wedge: Int) -> Look {
   Look { wedge, is_faded: is_faded(wedge, @highlight, @colors.size) }

@@ -104,6 +104,7 @@ pub type Chart {
   screen: Screen,
 
   // Whether the last frame that took time was too short for its animation's curve to leave 0.
+  // Painting at once ends a stall too.
   is_stalled: Bool = false,
 }
   claim @amounts.size == @categories.size and @screen.wedge_count == @canvas.colors.size

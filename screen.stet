@@ -1,7 +1,6 @@
 // Remembers what an app's screen has taken of a canvas, so that a flush sends only what it's owed.
 
 import ./canvas as canvases { Canvas, Look, Run }
-import ./layout { owner_of }
 
 // The ranks from `start` up to `end`, which had this look when the screen took them.
 type Patch { start: Int, end: Int, look: Look }
@@ -27,11 +26,11 @@ spec fn has_look(patches: [Patch], rank: Int, look: Look) -> Bool {
   any patch in patches { patch.start <= rank < patch.end and patch.look == look }
 }
 
-spec fn look_at(canvas: Canvas, rank: Int) -> Look { canvas.look(owner_of(canvas.edges, rank)) }
-
 // Whether the screen is known to look like the canvas at this rank.
 pub spec fn Screen.is_right(self, canvas: Canvas, rank: Int) -> Bool {
-  @has(rank, look_at(canvas, rank))
+  require 0 <= rank < canvas.ring.rank_count()
+
+  @has(rank, canvas.look_at(rank))
 }
 
 pub fn Screen.unknown(wedge_count: Size) -> Screen { Screen { wedge_count, patches: [] } }
@@ -51,7 +50,7 @@ pub fn Screen.owed(self, canvas: Canvas) -> List<Run> {
     invariant 0 <= next <= pixels and are_apart(runs, next)
     invariant every later in done..@patches.size { next <= max(@patches[later].start, 0) }
     invariant every rank in 0..pixels {
-      has_look(@patches[..done], rank, look_at(canvas, rank))
+      has_look(@patches[..done], rank, canvas.look_at(rank))
         == (rank < next and not has_rank(runs, rank))
     }
 
@@ -83,7 +82,7 @@ fn Patch.right_part(self, canvas: Canvas) -> Run? {
 
   claim every rank in 0..canvas.ring.pixel_count() {
     (result is some(run) and run.start <= rank < run.end)
-      == (@start <= rank < @end and @look == look_at(canvas, rank))
+      == (@start <= rank < @end and @look == canvas.look_at(rank))
   }
 
   start = max(@start, canvas.edges[@look.wedge])
@@ -100,7 +99,7 @@ pub fn Screen.record_flush(edit self, canvas: Canvas, stop: Int) {
     every look: Look {
       @has(rank, look)
         == if rank < stop {
-          look == look_at(canvas, rank)
+          look == canvas.look_at(rank)
         } else {
           rank > stop and (old self).has(rank, look)
         }
@@ -118,7 +117,7 @@ fn copy_wedges(canvas: Canvas, stop: Int, edit patches: List<Patch>) {
   claim are_in_order(patches, canvas.colors.size) and every patch in patches { patch.end <= stop }
   claim every rank in 0..canvas.ring.pixel_count() {
     every look: Look {
-      has_look(patches, rank, look) == (rank < stop and look == look_at(canvas, rank))
+      has_look(patches, rank, look) == (rank < stop and look == canvas.look_at(rank))
     }
   }
 
@@ -128,7 +127,7 @@ fn copy_wedges(canvas: Canvas, stop: Int, edit patches: List<Patch>) {
     invariant every rank in 0..canvas.ring.pixel_count() {
       every look: Look {
         has_look(patches, rank, look)
-          == (rank < min(canvas.edges[wedge], stop) and look == look_at(canvas, rank))
+          == (rank < min(canvas.edges[wedge], stop) and look == canvas.look_at(rank))
       }
     }
 
