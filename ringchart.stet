@@ -574,7 +574,7 @@ pub fn Chart.forget_screen(edit self) {
   @screen = Screen.unknown(@canvas.colors.size)
 }
 
-// Blends one of the picture's pixels over a background, for a surface that has no alpha.
+// Blends one of the picture's pixels over a background, for a screen that has no alpha.
 pub fn blend(pixel: u32, background: Color) -> Color {
   alpha = pixel >> 24
   var color: u32 = 0

@@ -1,7 +1,4 @@
-// Category i has the color i + 1.
-fn numbered(count: Size) -> List<Category> {
-  List.filled_by(count, i => Category { label: "category {i}", color: u32(i + 1) })
-}
+import ./tests/helpers { Step, numbered, play }
 
 fn Chart.painted(self, color: Color) -> Int {
   @picture().count(pixel => pixel != 0 and (pixel & 0xff_ffff) == color)
@@ -202,14 +199,14 @@ test "the picture catches up with amounts that never stop changing" (
   var chart = Chart.new(Ring.new(diameter, thickness), numbered(4))
   var layouts = List<List<Int>>()
   for target in targets {
-    _ = chart.play(:show(target))
+    _ = play(:show(target), edit chart)
     layouts.push(chart.canvas.edges)
   }
 
   // For two seconds, which is five times an animation's length, the targets take turns.
-  _ = chart.play(:show(start))
+  _ = play(:show(start), edit chart)
   for frame in 0..2000 / frame_ms {
-    _ = chart.play(:animate_to(targets[frame % 3]))
+    _ = play(:animate_to(targets[frame % 3]), edit chart)
     _ = chart.advance(Duration.from_ms(frame_ms))
   }
 
@@ -238,10 +235,10 @@ test "the picture catches up with new amounts, for any durations and any frames 
 
   // Amounts that lead to what's painted end an animation, so that the next one starts from rest.
   passes_start = each(false, true)
-  _ = chart.play(:show(start))
+  _ = play(:show(start), edit chart)
   for frame in 0..=2 * chart.pixel_count() {
     (duration, frame_time) = paces[frame % 2]
-    if passes_start { _ = chart.play(:animate_to(start)) }
+    if passes_start { _ = play(:animate_to(start), edit chart) }
     chart.animate_to(amounts[frame % 2], (1 << duration) * 1us)
     expect chart.advance(0s) == 0
     _ = chart.advance((1 << frame_time) * 1us)
@@ -301,13 +298,12 @@ test "a remainder that's shrinking lists the members that it will end with" {
   expect chart.painted(rest.color) == rest.pixel_count
 }
 
-type Step = show([u8; 4]) | animate_to([u8; 4]) | advance(u8) | flush
 type Steps = List<Step> where it.size <= 20
 
 test "interrupted animations keep taps right, and end on the right picture" (steps: Steps) {
   ring = Ring.new(13, 4)
   var chart = Chart.new(ring, numbered(4)), latest: List<Int> = [0, 0, 0, 0]
-  var surface = List.filled(13 * 13, u32(0))
+  var screen = List.filled(13 * 13, u32(0))
   for step in steps {
     before = copy chart.picture()
     match step {
@@ -328,11 +324,11 @@ test "interrupted animations keep taps right, and end on the right picture" (ste
       }
       :flush => {
         chart.flush((x, y, pixel) => {
-          expect surface[y * 13 + x] != pixel
-          surface[y * 13 + x] = pixel
+          expect screen[y * 13 + x] != pixel
+          screen[y * 13 + x] = pixel
         })
 
-        expect surface == chart.picture()
+        expect screen == chart.picture()
       }
     }
 
@@ -354,7 +350,7 @@ test "slices that share a color and a label are still told apart" (steps: Steps)
   // This chart's picture shows who owns each pixel of the other's.
   var distinct = Chart.new(Ring.new(13, 4), numbered(4))
   for step in steps {
-    expect alike.play(step) == distinct.play(step)
+    expect play(step, edit alike) == play(step, edit distinct)
     expect_taps_match_paint(distinct)
 
     expected = distinct.taps()
@@ -365,60 +361,10 @@ test "slices that share a color and a label are still told apart" (steps: Steps)
   }
 }
 
-// Takes a step, and returns how many pixels it said that it rewrote or sent.
-fn Chart.play(edit self, step: Step) -> Int {
-  var count = 0
-  match step {
-    :show(amounts) => @show(amounts.map(amount => Int(amount)))
-    :animate_to(amounts) => @animate_to(amounts.map(amount => Int(amount)))
-    :advance(ms) => count = @advance(Duration.from_ms(ms))
-    :flush => @flush((_, _, _) => { count += 1 })
-  }
-
-  count
-}
-
 fn count_differences(a: [u32], b: [u32]) -> Int {
   var count = 0
   for offset, pixel in a { count += Int(pixel != b[offset]) }
   count
-}
-
-data Unplugged {}
-
-test "a surface that failed partway through a move that's undone gets those pixels again" {
-  var chart = Chart.new(Ring.new(9, 2), numbered(2))
-  chart.show([1, 3])
-  expect chart.play(:flush) == chart.pixel_count()
-
-  var tried = List<(Int, Int)>(), resent = List<(Int, Int)>()
-  chart.show([3, 1])
-  expect chart.flush((x, y, _) => {
-    tried.push((x, y))
-    if y == 8 { fail Unplugged {} }
-  }) fails Unplugged {}
-
-  chart.show([1, 3])
-  chart.flush((x, y, _) => resent.push((x, y)))
-  expect resent == tried
-}
-
-test "a flush leaves the surface right, wherever earlier ones failed" (rounds: [(Step, u8?); 12]) {
-  var chart = Chart.new(Ring.new(13, 4), numbered(4)), surface = List.filled(13 * 13, u32(0))
-  for (step, fails_after) in rounds {
-    if step is not :flush { _ = chart.play(step) }
-
-    var sent = 0
-    chart.flush((x, y, pixel) => {
-      if fails_after is some(limit) and sent == limit { fail Unplugged {} }
-      surface[y * 13 + x] = pixel
-      sent += 1
-    }) catch _ {
-      continue
-    }
-
-    expect surface == chart.picture()
-  }
 }
 
 test blend {

@@ -2,6 +2,7 @@
 // was really painted. Then it opens the remainder as far as it goes, and counts again at each
 // depth. A screen falls behind the first animation, and has to catch up.
 import ringchart { Category, Chart, Options, Ring, Slice }
+import /tests/fake_screen { FakeScreen }
 
 const diameter = 4096
 const count = 1_000_000
@@ -38,33 +39,19 @@ fn main() {
 
 fn animate_on_slow_screen(edit chart: Chart) {
   // It takes less of each frame than of the last, so it ends with parts of them all.
-  var screen = List.filled(diameter * diameter, u32(0)), room = chart.pixel_count()
+  var screen = FakeScreen.new(diameter), room = chart.pixel_count()
   while chart.is_animating() {
     _ = chart.advance(100ms)
     room /= 2
-    _ = flush(edit chart, edit screen, room)
+    _ = screen.flush(edit chart, room) catch _ {}
   }
 
-  for _ in 1..chart.pixel_count().ceil_div(room) { _ = flush(edit chart, edit screen, room) }
-  if not flush(edit chart, edit screen, room) or screen != chart.picture() {
-    panic("the screen didn't catch up")
-  }
-}
-
-data Busy {}
-
-// Returns whether all that was owed fitted in `room` pixels.
-fn flush(edit chart: Chart, edit screen: [u32], room: Int) -> Bool {
-  var taken = List<(Int, Int, u32)>(), did_fit = true
-  chart.flush((x, y, pixel) => {
-    if taken.size == room { fail Busy {} }
-    taken.push((x, y, pixel))
-  }) catch _ {
-    did_fit = false
+  for _ in 1..chart.pixel_count().ceil_div(room) {
+    _ = screen.flush(edit chart, room) catch _ {}
   }
 
-  for (x, y, pixel) in taken { screen[y * diameter + x] = pixel }
-  did_fit
+  _ = screen.flush(edit chart, room) catch _ { panic("the screen didn't catch up") }
+  if screen.pixels != chart.picture() { panic("the screen doesn't match the picture") }
 }
 
 fn check_painting(chart: Chart, total: Int) {

@@ -1,34 +1,6 @@
 // Selecting, opening and anchors, as an app sees them.
-import ringchart { Category, Chart, NothingOpen, Options, Ring, Slice, Target }
-
-const labels: List<Text> = ["Rent", "Food", "Travel", "Coffee", "Music", "Stamps"]
-const spending: List<Int> = [145_000, 52_340, 18_800, 1_850, 999, 20]
-
-const rent: Target = :category(0)
-const food: Target = :category(1)
-const travel: Target = :category(2)
-const coffee: Target = :category(3)
-const stamps: Target = :category(5)
-
-fn flushed_chart() -> Chart {
-  categories = List.filled_by(labels.size, i => Category { label: labels[i], color: u32(i + 1) })
-  var chart = Chart.new(Ring.new(64, 10), categories)
-  chart.show(spending)
-  expect count_flushed(edit chart) == 1864
-  expect sizes(chart) == "Rent 1234, Food 446, Travel 160, Other 24"
-  expect chart.depth() == 0 and chart.total() == 219_009
-  chart
-}
-
-fn count_flushed(edit chart: Chart) -> Int {
-  var sent = 0
-  chart.flush((_, _, _) => { sent += 1 })
-  sent
-}
-
-fn sizes(chart: Chart) -> Text {
-  chart.slices().map(slice => "{slice.label} {slice.pixel_count}").join(", ")
-}
+import ringchart { Category, Chart, NothingOpen, Options, Ring, Slice }
+import ./helpers { coffee, flush, flushed_chart, food, legend, rent, spending, stamps, travel }
 
 fn pixel_at(chart: Chart, x: Int, y: Int) -> u32 { chart.picture()[y * 64 + x] }
 
@@ -40,17 +12,17 @@ test "selecting fades the other slices, and a flush sends only what differs" {
   expect pixel_at(start, 58, 32) == 0xff00_0001 and pixel_at(chart, 58, 32) == 0x5500_0001
   expect chart.slice_at(58, 32)?.label == "Rent"
   expect pixel_at(chart, 5, 30) == pixel_at(start, 5, 30)
-  expect count_flushed(edit chart) == 1418
+  expect flush(edit chart).size == 1418
 
   chart.select(travel)
-  expect count_flushed(edit chart) == 606
+  expect flush(edit chart).size == 606
 
   chart.select(rent)
   chart.select(travel)
-  expect count_flushed(edit chart) == 0
+  expect flush(edit chart).size == 0
 
   chart.clear_selection()
-  expect count_flushed(edit chart) == 1704
+  expect flush(edit chart).size == 1704
   expect chart.picture() == start.picture() and chart.highlighted() is none
 }
 
@@ -100,9 +72,9 @@ test "a selection ends even if the new amounts move no boundary" {
   var chart = flushed_chart()
   chart.select(stamps)
   chart.animate_to([100_000, 52_340, 18_800, 1_500, 999, 20], each(0s, 400ms))
-  before = sizes(chart)
+  before = legend(chart)
   chart.animate_to([100_000, 52_340, 18_800, 1_500, 1_019, 0])
-  expect sizes(chart) == before
+  expect legend(chart) == before
   expect chart.highlighted() is none and (pixel_at(chart, 58, 32) >> 24) == 255
 }
 
@@ -120,16 +92,16 @@ test "the remainder opens twice, and closes back to the first picture" {
   var chart = flushed_chart()
   chart.open_remainder(0s)
   expect chart.depth() == 1 and chart.total() == 2869
-  expect sizes(chart) == "Coffee 1202, Music 649, Other 13"
+  expect legend(chart) == "Coffee 1202, Music 649, Other 13"
   expect chart.slices()[2].owner == :remainder([5])
 
   chart.open_remainder(0s)
-  expect chart.depth() == 2 and chart.total() == 20 and sizes(chart) == "Stamps 1864"
+  expect chart.depth() == 2 and chart.total() == 20 and legend(chart) == "Stamps 1864"
   expect chart.open_remainder(0s) fails :no_remainder
 
   chart.close_remainder(0s)
   chart.close_remainder(0s)
-  expect chart.picture() == flushed_chart().picture() and count_flushed(edit chart) == 0
+  expect chart.picture() == flushed_chart().picture() and flush(edit chart).size == 0
   expect chart.close_remainder(0s) fails NothingOpen {}
 }
 
@@ -137,7 +109,7 @@ test "an opening changes the legend at once, and the picture over its duration" 
   var chart = flushed_chart()
   chart.select(:remainder)
   chart.open_remainder(400ms)
-  expect sizes(chart) == "Coffee 1202, Music 649, Other 13"
+  expect legend(chart) == "Coffee 1202, Music 649, Other 13"
   expect chart.highlighted() is none and chart.picture() == flushed_chart().picture()
   expect chart.slice_at(58, 32)
     is some(Slice { label: "Rent", amount: 145_000, pixel_count: 0, .. })
@@ -170,10 +142,10 @@ test "new amounts keep as much of the depth as they allow" {
   var chart = flushed_chart()
   for _ in 0..2 { chart.open_remainder(0s) }
   chart.show([145_000, 52_340, 18_800, 9_000, 999, 20])
-  expect chart.depth() == 1 and chart.total() == 1019 and sizes(chart) == "Music 1827, Stamps 37"
+  expect chart.depth() == 1 and chart.total() == 1019 and legend(chart) == "Music 1827, Stamps 37"
 
   chart.show([145_000, 52_340, 18_800, 0, 0, 0])
-  expect chart.depth() == 0 and sizes(chart) == "Rent 1251, Food 451, Travel 162"
+  expect chart.depth() == 0 and legend(chart) == "Rent 1251, Food 451, Travel 162"
   expect chart.open_remainder() fails :no_remainder
   expect chart.select(:remainder) fails :no_remainder
 
@@ -190,7 +162,7 @@ test "new amounts end a selection of the remainder if they change the depth" {
   expect chart.depth() == 1 and chart.highlighted()?.amount == 98
 
   chart.show([1; 100])
-  expect chart.depth() == 0 and sizes(chart) == "Other 1864" and chart.highlighted() is none
+  expect chart.depth() == 0 and legend(chart) == "Other 1864" and chart.highlighted() is none
 }
 
 test "amounts outside the open remainder are still checked" {
@@ -208,7 +180,7 @@ test "a remainder that's the only slice can't be opened" {
   expect chart.open_remainder() fails :no_remainder
 
   chart.show([1; 100])
-  expect sizes(chart) == "Other 1864"
+  expect legend(chart) == "Other 1864"
   expect chart.open_remainder() fails :only_slice
   expect chart.select(:category(100)) fails :no_such_category(100)
   expect chart.select(:category(-1)) fails :no_such_category(-1)
@@ -227,20 +199,4 @@ test "a category that doesn't exist has no anchor" {
   var chart = flushed_chart()
   if each(false, true) { chart.show([0; 6]) }
   expect chart.anchor(:category(each(Int.min_value(), -1, 6, 7, Int.max_value()))) is none
-}
-
-data Unplugged {}
-
-test "a flush that fails partway through a fade is made good, even if the fade is undone" {
-  var chart = flushed_chart()
-  var screen = copy chart.picture()
-  chart.select(food)
-  expect chart.flush((x, y, pixel) => {
-    if y == 40 { fail Unplugged {} }
-    screen[y * 64 + x] = pixel
-  }) fails Unplugged {}
-
-  if each(false, true) { chart.clear_selection() }
-  chart.flush((x, y, pixel) => { screen[y * 64 + x] = pixel })
-  expect screen == chart.picture()
 }

@@ -2,6 +2,7 @@
 // model gets its boundaries from a second chart, which is only ever given the open level's amounts
 // as new ones.
 import ringchart { Category, Chart, NothingOpen, Options, Reach, Ring, Slice, Target }
+import ./fake_screen { Busy }
 
 const diameter = 11
 const count = 5
@@ -154,8 +155,6 @@ type Screen {
 // The screen takes so many pixels and fails on the next, which may arrive all the same.
 type Fault { after: Room, does_arrive: Bool = false }
 type Room = Int where 0 <= it <= diameter * diameter
-
-data Busy {}
 
 // Returns whether the flush succeeded.
 fn Screen.flush(edit self, edit chart: Chart, model: Model, fault: Fault?) -> Bool {

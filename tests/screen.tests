@@ -1,40 +1,24 @@
 // Flushing to screens that fall behind or are drawn over, as an app sees it.
-import ringchart { Category, Chart, Options, Ring, Target }
+import ringchart { Chart, Options, Ring }
 import tasks
+import ./fake_screen { Busy, FakeScreen }
+import ./helpers { Step, food, labels, numbered, play, spending_chart }
 
-const labels: List<Text> = ["Rent", "Food", "Travel", "Coffee", "Music", "Stamps"]
-const food: Target = :category(1)
+type App { chart: Chart, screen: FakeScreen }
 
-fn spending_chart() -> Chart {
-  categories = List.filled_by(labels.size, i => Category { label: labels[i], color: u32(i + 1) })
-  var chart = Chart.new(Ring.new(64, 10), categories, Options { reach: 4 })
-  chart.show([145_000, 52_340, 18_800, 1_850, 999, 20])
-  chart
+fn new_app() -> App {
+  App { chart: spending_chart(Options { reach: 4 }), screen: FakeScreen.new(64) }
 }
 
-type App { chart: Chart, screen: List<u32> = List.filled(64 * 64, u32(0)) }
-
 fn flushed_app() -> App {
-  var app = App { chart: spending_chart() }
+  var app = new_app()
   expect app.flush() == 1864
   app
 }
 
-data Busy {}
+fn App.flush(edit self, limit: Int? = none) -> Int { @screen.flush(edit @chart, limit) }
 
-// The screen refuses any pixel past the limit. Returns how many it took.
-fn App.flush(edit self, limit: Int? = none) -> Int {
-  var taken = 0
-  @chart.flush((x, y, pixel) => {
-    if taken == limit { fail Busy {} }
-    @screen[y * 64 + x] = pixel
-    taken += 1
-  })
-
-  taken
-}
-
-fn App.is_up_to_date(self) -> Bool { @screen == @chart.picture() }
+fn App.is_up_to_date(self) -> Bool { @screen.pixels == @chart.picture() }
 
 test "a flush carries on from where the last one failed" {
   var app = flushed_app()
@@ -46,7 +30,7 @@ test "a flush carries on from where the last one failed" {
 }
 
 test "a new chart reaches a slow screen a part at a time" {
-  var app = App { chart: spending_chart() }
+  var app = new_app()
   for _ in 0..3 { expect app.flush(limit: 500) fails Busy {} }
   expect app.flush(limit: 500) == 364
   expect app.is_up_to_date()
@@ -59,6 +43,41 @@ test "undoing a change that was partly sent owes that part, and the pixel that f
   app.chart.clear_selection()
   expect app.flush() == 1001
   expect app.is_up_to_date()
+}
+
+test "a flush that fails partway through a fade is made good, even if the fade is undone" {
+  var app = flushed_app()
+  app.chart.select(food)
+  expect app.flush(limit: 546) fails Busy {}
+  expect app.screen.offered.find_where(((_, y, _)) => y == 40) == 546
+
+  if each(false, true) { app.chart.clear_selection() }
+  _ = app.flush()
+  expect app.is_up_to_date()
+}
+
+test "a screen that failed partway through a move that's undone gets those pixels again" {
+  var app = App { chart: Chart.new(Ring.new(9, 2), numbered(2)), screen: FakeScreen.new(9) }
+  app.chart.show([1, 3])
+  expect app.flush() == app.chart.pixel_count()
+
+  app.chart.show([3, 1])
+  expect app.flush(limit: 11) fails Busy {}
+  expect app.screen.offered.find_where(((_, y, _)) => y == 8) == 11
+  tried = app.screen.offered.map(((x, y, _)) => (x, y))
+
+  app.chart.show([1, 3])
+  _ = app.flush()
+  expect app.screen.offered.map(((x, y, _)) => (x, y)) == tried
+}
+
+test "a flush leaves the screen right, wherever earlier ones failed" (rounds: [(Step, u8?); 12]) {
+  var app = App { chart: Chart.new(Ring.new(13, 4), numbered(4)), screen: FakeScreen.new(13) }
+  for (step, limit) in rounds {
+    if step is not :flush { _ = play(step, edit app.chart) }
+    _ = app.flush(limit.map(pixels => Int(pixels))) catch _ { continue }
+    expect app.is_up_to_date()
+  }
 }
 
 test "a screen that fell behind an animation catches up at rest" {
@@ -80,7 +99,7 @@ test "a flush that's cut off by a deadline owes the pixel that it was sending, a
   var app = flushed_app()
   app.chart.select(food)
   expect tasks.within(1_000_500us, () => app.chart.flush((x, y, pixel) => {
-    app.screen[y * 64 + x] = pixel
+    app.screen.pixels[y * 64 + x] = pixel
     _ = tasks.sleep(1ms)
     if tasks.is_canceled() { fail Busy {} }
   })) fails Busy {}
@@ -91,7 +110,7 @@ test "a flush that's cut off by a deadline owes the pixel that it was sending, a
   expect app.is_up_to_date()
 }
 
-fn App.color_at(self, x: Int, y: Int) -> u32 { @screen[y * 64 + x] & 0xff_ffff }
+fn App.color_at(self, x: Int, y: Int) -> u32 { @screen.pixels[y * 64 + x] & 0xff_ffff }
 
 test "going back to a saved chart leaves the screen right, once the chart is told" {
   var app = flushed_app()
