@@ -32,21 +32,6 @@ test "after any moves, each pixel is painted by the wedge found there" (moves: L
   }
 }
 
-test "a move writes exactly the pixels that change owner" (from: [u8; 3], to: [u8; 3]) {
-  var canvas = four_wedges(12), expected = four_wedges(12)
-  _ = canvas.repaint(edges_at(from, canvas), none)
-  _ = expected.repaint(edges_at(to, canvas), none)
-
-  // On a wiped picture, even a write of the color that was already there shows.
-  before = replace(edit canvas.picture, List.filled(12 * 12, u32(0)))
-  repainted = canvas.repaint(expected.edges, none)
-  for offset, after in expected.picture {
-    expect canvas.picture[offset] == if after == before[offset] { 0 } else { after }
-  }
-
-  expect repainted == canvas.picture.count(pixel => pixel != 0)
-}
-
 test "a highlight fades every other wedge but the last" {
   var canvas = Canvas.new(Ring.new(3, 1), [0xaa, 0xbb, 0xcc])
   _ = canvas.repaint([0, 3, 6, 8], none)
@@ -58,16 +43,18 @@ test "a highlight fades every other wedge but the last" {
 
 type Highlight = Int where 0 <= it <= 2
 
-test "a move with a new highlight writes exactly the pixels whose owner or fading changes" (
+test "a move writes exactly the pixels whose owner or fading changes" (
   from: ([u8; 3], Highlight?),
   to: ([u8; 3], Highlight?),
 ) {
+  (old_highlight, new_highlight) = if each(true, false) { (from.1, to.1) } else { (none, none) }
   var canvas = four_wedges(12), expected = four_wedges(12)
-  _ = canvas.repaint(edges_at(from.0, canvas), from.1)
-  _ = expected.repaint(edges_at(to.0, canvas), to.1)
+  _ = canvas.repaint(edges_at(from.0, canvas), old_highlight)
+  _ = expected.repaint(edges_at(to.0, canvas), new_highlight)
 
+  // On a wiped picture, even a write of the color that was already there shows.
   before = replace(edit canvas.picture, List.filled(12 * 12, u32(0)))
-  repainted = canvas.repaint(expected.edges, to.1)
+  repainted = canvas.repaint(expected.edges, new_highlight)
   for offset, after in expected.picture {
     expect canvas.picture[offset] == if after == before[offset] { 0 } else { after }
   }
