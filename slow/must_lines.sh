@@ -2,15 +2,7 @@
 # Releases apps that import this package under a `must` line. Each app proves the parts that it uses
 # for itself, and that can fail even when the package's own proof passes.
 set -e
-package=$(cd "$(dirname "$0")/.." && pwd)
-app=$(mktemp -d)
-trap 'rm -rf "$app"' EXIT
-cd "$app"
-
-stet new . tool empty
-stet add "$package" charts/ringchart > log.txt 2>&1 || { cat log.txt; exit 1; }
-if grep 'may not terminate\|could panic' log.txt; then exit 1; fi
-rm -f src/main.tests
+. "$(dirname "$0")/common/new_app.sh"
 
 # Takes the `must` line, the calls to make on a chart of just Rent, and the total that they leave.
 release() {
