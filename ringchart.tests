@@ -1,8 +1,4 @@
-import ./tests/helpers { Step, numbered, play }
-
-fn Chart.painted(self, color: Color) -> Int {
-  @picture().count(pixel => pixel != 0 and (pixel & 0xff_ffff) == color)
-}
+import ./tests/helpers { Step, numbered, painted, play }
 
 // What a tap finds at each pixel of the picture.
 fn Chart.taps(self) -> List<Slice?> {
@@ -30,10 +26,20 @@ test "four equal amounts get a quarter each, clockwise from the top" {
   chart.show([25, 25, 25, 25])
   for i, (x, y) in [(10, 1), (18, 10), (9, 18), (1, 9)] {
     expect chart.slice_at(x, y)?.owner == :category(i)
-    expect 4 * chart.painted(u32(i + 1)) == chart.pixel_count()
+    expect 4 * painted(chart, u32(i + 1)) == chart.pixel_count()
   }
 
   for (x, y) in [(10, 10), (0, 0), (-1, 10), (21, 9)] { expect chart.slice_at(x, y) is none }
+}
+
+test "the smallest ring shares its eight pixels among three equal amounts" {
+  var chart = Chart.new(Ring.new(3, 1), numbered(3))
+  chart.show([1, 1, 1])
+  expect chart.slices().map(slice => slice.pixel_count) == [3, 3, 2]
+  for (x, y) in [(1, 0), (2, 0), (2, 1)] { expect chart.slice_at(x, y)?.owner == :category(0) }
+  for x in 0..3 { expect chart.slice_at(x, 2)?.owner == :category(1) }
+  for y in 0..2 { expect chart.slice_at(0, y)?.owner == :category(2) }
+  expect chart.slice_at(1, 1) is none
 }
 
 test "the remainder has the caller's label, and lists the categories in it" {
@@ -47,7 +53,7 @@ test "the remainder has the caller's label, and lists the categories in it" {
   [large, rest] = chart.slices() else panic("there should be two slices")
   expect large.owner == :category(1) and large.amount == 900
   expect rest.owner == :remainder([0, 3]) and rest.amount == 100 and rest.label == "Autres"
-  expect chart.painted(0x123456) == rest.pixel_count
+  expect painted(chart, 0x123456) == rest.pixel_count
   expect chart.slice_at(9, 1) == rest
 }
 
@@ -72,7 +78,7 @@ test "a chart with no spending is a plain ring, with nothing to tap" {
   }
 
   expect chart.slices().is_empty()
-  expect chart.painted(Options {}.empty_color) == chart.pixel_count()
+  expect painted(chart, Options {}.empty_color) == chart.pixel_count()
   expect_taps_match_paint(chart)
 }
 
@@ -99,7 +105,7 @@ test "the legend, the picture and taps agree with the amounts" (amounts: List<u3
 
     for index in members { times_listed[index] += 1 }
     expect slice.amount == members.sum(index => Int(amounts[index]))
-    expect slice.pixel_count == chart.painted(slice.color)
+    expect slice.pixel_count == painted(chart, slice.color)
     expect (slice.pixel_count * total - slice.amount * chart.pixel_count()).abs() < total
   }
 
@@ -113,11 +119,11 @@ test "an animation is halfway at half of its time, and ends on time" {
   quarter = chart.pixel_count() / 4
   chart.show([1, 3])
   chart.animate_to([3, 1], 1s)
-  expect chart.painted(1) == quarter
+  expect painted(chart, 1) == quarter
   expect chart.advance(500ms) == quarter
-  expect chart.painted(1) == 2 * quarter and chart.is_animating()
+  expect painted(chart, 1) == 2 * quarter and chart.is_animating()
   expect chart.advance(500ms) == quarter
-  expect chart.painted(1) == 3 * quarter and not chart.is_animating()
+  expect painted(chart, 1) == 3 * quarter and not chart.is_animating()
   expect chart.advance(1s) == 0
 }
 
@@ -141,8 +147,8 @@ test "amounts that change a little on every frame don't stall the animation" {
   }
 
   // Those two shares of the 1,864 pixels are 1,305 and 1,310.
-  expect chart.painted(1) >= 1305
-  expect chart.painted(1) <= 1310
+  expect painted(chart, 1) >= 1305
+  expect painted(chart, 1) <= 1310
 }
 
 test "amounts that change on every frame don't stall an animation of very many frames" {
@@ -150,14 +156,14 @@ test "amounts that change on every frame don't stall an animation of very many f
   (duration, frame_time, frames) = each((66s, 1ms, 66_000), (400ms, 6us, 66_667))
   var chart = Chart.new(Ring.new(64, 10), numbered(2))
   chart.show([100, 900])
-  expect chart.painted(1) == 186
+  expect painted(chart, 1) == 186
   for frame in 1..=10 * frames {
     chart.animate_to([910 - frame % 2 * 10, 100], duration)
     _ = chart.advance(frame_time)
-    if frame == frames { expect chart.painted(1) >= 933 }
+    if frame == frames { expect painted(chart, 1) >= 933 }
   }
 
-  expect chart.painted(1) is 1678 | 1679
+  expect painted(chart, 1) is 1678 | 1679
 }
 
 test "frames of no time move nothing, even after one that was too short to" {
@@ -170,7 +176,7 @@ test "frames of no time move nothing, even after one that was too short to" {
     expect chart.advance(0s) == 0
   }
 
-  expect chart.painted(1) == 186
+  expect painted(chart, 1) == 186
 }
 
 test "a long animation follows its curve exactly, from rest and when it's redirected once" {
@@ -276,12 +282,12 @@ test "a remainder that's shrinking away answers with the new amounts, so it has 
   }
 
   while chart.is_animating() {
-    expect chart.painted(leaving.color) > 0
-    expect chart.taps().count(tap => tap == leaving) == chart.painted(leaving.color)
+    expect painted(chart, leaving.color) > 0
+    expect chart.taps().count(tap => tap == leaving) == painted(chart, leaving.color)
     _ = chart.advance(100ms)
   }
 
-  expect chart.painted(leaving.color) == 0 and chart.taps().all(tap => tap?.label != "Other")
+  expect painted(chart, leaving.color) == 0 and chart.taps().all(tap => tap?.label != "Other")
 }
 
 test "a remainder that's shrinking lists the members that it will end with" {
@@ -292,10 +298,10 @@ test "a remainder that's shrinking lists the members that it will end with" {
 
   rest = chart.slice_at(9, 1) else panic("the remainder should still be painted there")
   expect rest.owner == :remainder([0, 3]) and rest.amount == 5 and rest == chart.slices().last()
-  expect chart.painted(rest.color) > rest.pixel_count
+  expect painted(chart, rest.color) > rest.pixel_count
 
   _ = chart.advance(200ms)
-  expect chart.painted(rest.color) == rest.pixel_count
+  expect painted(chart, rest.color) == rest.pixel_count
 }
 
 type Steps = List<Step> where it.size <= 20

@@ -186,6 +186,26 @@ test "a remainder that's the only slice can't be opened" {
   expect chart.select(:category(-1)) fails :no_such_category(-1)
 }
 
+fn refusal<E: Shown>(call: fn() fails E) -> Text? {
+  call() catch reason { return "{reason}" }
+  none
+}
+
+test "each refusal says why in words" {
+  var chart = flushed_chart()
+  expect refusal(() => chart.select(:category(6))) == "there's no category at index 6"
+  expect refusal(() => chart.close_remainder()) == "there's no open remainder to close"
+  expect refusal(() => chart.show([145_000, -1, 18_800, 1_850, 999, 20]))
+    == "the amount at index 1 is negative"
+
+  chart.open_remainder()
+  expect refusal(() => chart.select(rent)) == "no slice holds the category at index 0"
+
+  chart.open_remainder()
+  expect refusal(() => chart.open_remainder()) == "there's no remainder to open"
+  expect refusal(() => chart.select(:remainder)) == "there's no remainder to select"
+}
+
 test "the remainder has an anchor however thin it is, and its members have none" {
   var chart = flushed_chart()
   expect chart.anchor(:remainder) is some((30 | 31, 3..=6))

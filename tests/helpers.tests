@@ -1,5 +1,5 @@
 // The charts and steps that several files of tests share.
-import ringchart { Category, Chart, Options, Ring, Target }
+import ringchart { Category, Chart, Color, Options, Ring, Target }
 import ./fake_screen { FakeScreen }
 
 pub const labels: List<Text> = ["Rent", "Food", "Travel", "Coffee", "Music", "Stamps"]
@@ -42,6 +42,11 @@ pub fn legend(chart: Chart) -> Text {
 // Category i has the color i + 1.
 pub fn numbered(count: Size) -> List<Category> {
   List.filled_by(count, i => Category { label: "category {i}", color: u32(i + 1) })
+}
+
+// How many of the picture's pixels have this color.
+pub fn painted(chart: Chart, color: Color) -> Int {
+  chart.picture().count(pixel => pixel != 0 and (pixel & 0xff_ffff) == color)
 }
 
 // A call on a chart of four categories.

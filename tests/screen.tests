@@ -45,6 +45,20 @@ test "undoing a change that was partly sent owes that part, and the pixel that f
   expect app.is_up_to_date()
 }
 
+test "a pixel that's refused again and again is owed once, even if the change is undone" {
+  var app = flushed_app()
+  app.chart.select(food)
+  for _ in 0..3 {
+    expect app.flush(limit: 0) fails Busy {}
+    expect app.screen.offered.size == 1
+  }
+
+  app.chart.clear_selection()
+  expect app.flush() == 1
+  expect app.flush(limit: 0) == 0
+  expect app.screen.offered.is_empty()
+}
+
 test "a flush that fails partway through a fade is made good, even if the fade is undone" {
   var app = flushed_app()
   app.chart.select(food)
@@ -125,6 +139,16 @@ test "going back to a saved chart leaves the screen right, once the chart is tol
   expect app.flush() == 1864
   expect labels[app.color_at(58, 32) - 1] == "Rent" and app.is_up_to_date()
   expect app.flush() == 0
+}
+
+test "forgetting the screen partway through catching up owes the whole ring again" {
+  var app = flushed_app()
+  app.chart.select(food)
+  expect app.flush(limit: 1000) fails Busy {}
+  app.chart.forget_screen()
+  expect app.flush(limit: 1000) fails Busy {}
+  expect app.flush(limit: 1000) == 864
+  expect app.is_up_to_date()
 }
 
 test "forgetting the screen changes no frame, tap, anchor or selection" {
