@@ -10,12 +10,10 @@ pub module
 must not panic
 must terminate
 
+import ./animation as animations { Animation, between, is_on_the_way }
 import ./canvas as canvases { Canvas }
 import ./geometry { is_within }
-import ./layout {
-  Progress, Start, between, count_changes, count_owned, covers, ease, edges_of, finished,
-  is_on_the_way, ease_never_goes_back, edges_never_go_back, wedge_owns_its_width, width,
-}
+import ./layout { count_changes, count_owned, covers, edges_of, wedge_owns_its_width, width }
 import ./levels { Level, can_open, descend, opened }
 import ./ring as rings
 import ./screen as screens { Screen }
@@ -99,13 +97,9 @@ pub type Chart {
   level: Level,
   shares: Shares,
   canvas: Canvas,
-  animation: Animation? = none,
+  animation: Animation,
   selection: Target? = none,
   screen: Screen,
-
-  // Whether the last frame that took time was too short for its animation's curve to leave 0.
-  // Painting at once ends a stall too.
-  is_stalled: Bool = false,
 }
   claim @amounts.size == @categories.size and @screen.wedge_count == @canvas.colors.size
   claim @shares.sizes.size == @categories.size + 1 and @canvas.colors.size == @categories.size + 2
@@ -119,18 +113,18 @@ pub type Chart {
   claim share_out(@level.amounts, @canvas.ring.pixel_count(), @visible_minimum) returns _
 
   // The wedges have the sizes that were shared out, or are on their way to them.
-  claim if @animation is some(animation) {
-    animation.from.size == @canvas.edges.size
-      and covers(animation.from, @canvas.ring.pixel_count())
-      and covers(animation.to, @canvas.ring.pixel_count())
-      and has_sizes(animation.to, @shares.sizes)
+  claim if @animation.move is some(move) {
+    move.from.size == @canvas.edges.size
+      and covers(move.from, @canvas.ring.pixel_count())
+      and covers(move.to, @canvas.ring.pixel_count())
+      and has_sizes(move.to, @shares.sizes)
   } else {
     has_sizes(@canvas.edges, @shares.sizes)
   }
 
   // What's painted is as far along as the animation is.
-  claim if @animation is some(animation) {
-    @canvas.edges == between(animation.from, animation.to, animation.progress())
+  claim if @animation.move is some(move) {
+    @canvas.edges == between(move.from, move.to, move.progress)
   }
 
   // A slice holds whatever is selected, and that's the one that's painted as highlighted.
@@ -177,24 +171,6 @@ spec fn has_sizes(edges: [Int], sizes: [Int]) -> Bool {
   edges.size == sizes.size + 2 and every wedge, size in sizes { width(edges, wedge) == size }
 }
 
-// A move from one list of edges to another.
-type Animation {
-  from: List<Int>,
-  to: List<Int>,
-  duration: Duration,
-  start: Start,
-  follows_stall: Bool,
-  elapsed: Duration = 0s,
-}
-  claim @elapsed >= 0s
-
-// After a stall, it takes its first step as soon as any time passes. Otherwise new amounts on every
-// frame could replace each animation before it had moved.
-fn Animation.progress(self) -> Progress {
-  eased = ease(@elapsed, @duration, @start)
-  if eased == 0 and @follows_stall and @elapsed > 0s { 1 } else { eased }
-}
-
 // Makes a chart in which nothing has been spent. Its slices will run clockwise from twelve o'clock
 // in the order of `categories`, with the remainder last.
 pub fn Chart.new(
@@ -221,6 +197,7 @@ pub fn Chart.new(
     amounts,
     level: Level { depth: 0, amounts, total: 0 },
     shares,
+    animation: Animation.at_rest(),
     screen: Screen.unknown(colors.size),
     canvas: Canvas.new(ring, colors, options.reach),
   }
@@ -340,20 +317,11 @@ fn Chart.move_to(edit self, amounts: [Int], depth: Int, duration: Duration) fail
   if highlight is none { @selection = none }
 
   to = edges_of(@shares.sizes, pixels)
-  if duration == 0s { @is_stalled = false }
-  if duration == 0s or to == @canvas.edges {
-    @animation = none
-    _ = @canvas.repaint(to, highlight)
-    return
+  if @animation.set_off(@canvas.edges, to, duration) is some(edges) {
+    _ = @canvas.repaint(edges, highlight)
+  } else {
+    @canvas.set_highlight(highlight)
   }
-
-  @canvas.set_highlight(highlight)
-
-  // Starting over would stall a caller that passes the same amounts on every frame.
-  if @animation is some(running) and running.to == to { return }
-
-  start: Start = if @animation is none { :from_rest } else { :at_speed }
-  @animation = Animation { from: @canvas.edges, to, duration, start, follows_stall: @is_stalled }
 }
 
 // Whether it's at this depth, or short of it at the deepest level that its amounts allow.
@@ -362,21 +330,10 @@ spec fn Chart.is_opened_toward(self, depth: Int) -> Bool {
     or (@level.depth < depth and not can_open(@level.amounts, @pixel_count(), @visible_minimum))
 }
 
-// Unless the duration is 0, nothing jumps. An animation starts from what was painted, or carries on
-// if it was already on its way to the same place.
+// Unless the duration is 0, nothing jumps, and any animation sets off from what was painted.
 spec fn Chart.sets_off_from(self, before: Chart, duration: Duration) -> Bool {
-  if duration == 0s { return @animation is none }
-  if @canvas.edges != before.canvas.edges or @is_stalled != before.is_stalled { return false }
-
-  started = @animation else return true
-  if before.animation is some(running) and running.to == started.to {
-    started == running
-  } else {
-    started.from == @canvas.edges
-      and started.duration == duration
-      and started.elapsed == 0s
-      and started.follows_stall == @is_stalled
-  }
+  (duration == 0s or @canvas.edges == before.canvas.edges)
+    and @animation.sets_off_from(before.animation, before.canvas.edges, duration)
 }
 
 // Paints the next frame, given the time since the last one. It rewrites only the pixels that change
@@ -391,40 +348,21 @@ pub fn Chart.advance(edit self, elapsed: Duration) -> Int {
   claim never uses Ring.fill except [Canvas.repaint]
 
   // No boundary goes backward, or past its new place.
-  claim if old @animation is some(running) {
+  claim if old @animation.move is some(running) {
     every i, edge in @canvas.edges { is_on_the_way(edge, (old @canvas.edges)[i], running.to[i]) }
   }
 
   // It ends exactly when its time is up.
-  claim if old @animation is some(running) and running.elapsed + elapsed < running.duration {
-    @animation == Animation { ..running, elapsed: running.elapsed + elapsed }
-  } else {
-    @animation is none
-  }
+  claim @animation.carries_on_from(old @animation, elapsed)
 
   // An animation's first frame that takes time moves each boundary that has somewhere to go, or
   // else it's a stall. That can't happen to one that follows a stall.
-  claim if old @animation is some(running) and running.elapsed == 0s and elapsed > 0s {
-    (@is_stalled and not running.follows_stall)
+  claim if old @animation.move is some(running) and running.elapsed == 0s and elapsed > 0s {
+    (@animation.is_stalled and not old @animation.is_stalled)
       or every i, edge in @canvas.edges { edge != (old @canvas.edges)[i] or edge == running.to[i] }
   }
 
-  claim if elapsed == 0s { @is_stalled == old @is_stalled }
-
-  if elapsed > 0s {
-    @is_stalled = @animation is some(running)
-      and ease(running.elapsed + elapsed, running.duration, running.start) == 0
-  }
-
-  edit animation = @animation else return 0
-  spec earlier = animation.elapsed
-  spec earlier_progress = animation.progress()
-  animation.elapsed += elapsed
-  progress = animation.progress()
-  edges = between(animation.from, animation.to, progress)
-  proof ease_never_goes_back(earlier, animation.elapsed, animation.duration, animation.start)
-  proof edges_never_go_back(animation.from, animation.to, earlier_progress, progress)
-  if progress == finished { @animation = none }
+  edges = @animation.advance(elapsed) else return 0
   @canvas.repaint(edges, @canvas.highlight)
 }
 
@@ -522,7 +460,7 @@ pub proof fn history_leaves_no_trace(a: Chart, b: Chart) {
   sizes_fix_the_edges(a.canvas.edges, b.canvas.edges, a.shares.sizes, a.pixel_count())
 }
 
-pub fn Chart.is_animating(self) -> Bool { @animation is not none }
+pub fn Chart.is_animating(self) -> Bool { @animation.move is not none }
 
 pub fn Chart.category_count(self) -> Size { @categories.size }
 
@@ -696,7 +634,7 @@ spec fn Chart.is_accurate(self, slice: Slice) -> Bool {
   }
 
   // During an animation, it's the size that the slice will end with.
-  edges = if @animation is some(animation) { animation.to } else { @canvas.edges }
+  edges = if @animation.move is some(move) { move.to } else { @canvas.edges }
   matches_input and slice.pixel_count == count_owned(edges, @wedge_of(slice), @pixel_count())
 }
 
@@ -744,7 +682,7 @@ fn Chart.slice(self, wedge: Int) -> Slice {
   claim result.pixel_count == 0 or @is_shared_out(result)
 
   proof wedge_owns_its_width(
-    if @animation is some(animation) { animation.to } else { @canvas.edges },
+    if @animation.move is some(move) { move.to } else { @canvas.edges },
     wedge,
     @pixel_count(),
   )

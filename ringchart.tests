@@ -1,3 +1,4 @@
+import ./animation as animations { Curve, ease }
 import ./tests/helpers { Step, numbered, painted, play }
 
 // What a tap finds at each pixel of the picture.
@@ -184,12 +185,12 @@ test "a long animation follows its curve exactly, from rest and when it's redire
   chart.animate_to([1, 1], 66s)
   _ = chart.advance(1ms)
   chart.show([100, 900])
-  for (amounts, start) in [([900, 100], Start.from_rest), ([10, 990], Start.at_speed)] {
+  for (amounts, curve) in [([900, 100], Curve.from_rest), ([10, 990], Curve.at_speed)] {
     chart.animate_to(amounts, 66s)
     (from, to) = (copy chart.canvas.edges, edges_of(chart.shares.sizes, chart.pixel_count()))
     for frame in 1..=10_000 {
       _ = chart.advance(500us)
-      expect chart.canvas.edges == between(from, to, ease(frame * 500us, 66s, start))
+      expect chart.canvas.edges == between(from, to, ease(frame * 500us, 66s, curve))
     }
   }
 }

@@ -1,4 +1,4 @@
-part of layout
+part of animation
 
 pub proof fn edges_never_go_back(from: [Int], to: [Int], earlier: Progress, later: Progress) {
   require from.size == to.size, from.size <= 1 << 48, earlier <= later
@@ -12,10 +12,10 @@ pub proof fn ease_never_goes_back(
   earlier: Duration,
   later: Duration,
   duration: Duration,
-  start: Start,
+  curve: Curve,
 ) {
   require 0s <= earlier <= later
-  claim ease(earlier, duration, start) <= ease(later, duration, start)
+  claim ease(earlier, duration, curve) <= ease(later, duration, curve)
 
   if later < duration {
     curves_rise(
