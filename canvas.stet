@@ -10,10 +10,12 @@ part proofs/canvas
 // How many pixels a tap may miss a slice by.
 pub type Reach = Int where 0 <= it <= 100
 
-// Wedge w has the color `colors[w]`, and owns the ranks from `edges[w]` up to `edges[w + 1]`.
+// Wedge w has the color `colors[w]`, and owns the ranks from `edges[w]` up to `edges[w + 1]`. The
+// last is the empty wedge, which has the part of the ring that no slice does.
 pub type Canvas {
   pub readonly ring: Ring,
   pub readonly colors: List<Color>,
+  pub readonly empty_wedge: Int,
   pub readonly edges: List<Int>,
   pub readonly highlight: Int? = none,
   pub readonly picture: List<u32>,
@@ -24,6 +26,7 @@ pub type Canvas {
   rank_table: List<u32>,
 }
   claim @edges.size == @colors.size + 1 and covers(@edges, @ring.pixel_count())
+  claim @empty_wedge == @colors.size - 1
   claim @picture.size == @ring.diameter * @ring.diameter
   claim @reach == 0 or @ring.has_rank_table(@rank_table)
 
@@ -33,15 +36,15 @@ pub type Canvas {
     pixel
       == if @ring.rank_of(offset) is some(rank) {
         wedge = owner_of(@edges, rank)
-        @ring.tinted(rank, @colors[wedge], is_faded(wedge, @highlight, @colors.size))
+        @ring.tinted(rank, @colors[wedge], is_faded(wedge, @highlight, @empty_wedge))
       } else {
         0
       }
   }
 
-// While one wedge is highlighted the others fade, except for the last, which is the bare ring.
-fn is_faded(wedge: Int, highlight: Int?, wedge_count: Size) -> Bool {
-  highlight is some(bright) and wedge != bright and wedge != wedge_count - 1
+// While one wedge is highlighted the others fade, except for the empty one.
+fn is_faded(wedge: Int, highlight: Int?, empty_wedge: Int) -> Bool {
+  highlight is some(bright) and wedge != bright and wedge != empty_wedge
 }
 
 // The wedge that's painted in column x and row y, or none if that's off the ring.
@@ -50,13 +53,13 @@ pub spec fn Canvas.painter(self, x: Int, y: Int) -> Int? {
   owner_of(@edges, try @ring.rank_of(y * @ring.diameter + x))
 }
 
-// The same, but none on the bare ring too.
+// The same, but none on the empty wedge too.
 pub spec fn Canvas.tappable(self, x: Int, y: Int) -> Int? {
   opaque
 
-  claim if result is some(wedge) { 0 <= wedge < @colors.size - 1 }
+  claim if result is some(wedge) { 0 <= wedge < @empty_wedge }
 
-  if @painter(x, y) is some(wedge) and wedge < @colors.size - 1 { wedge } else { none }
+  if @painter(x, y) is some(wedge) and wedge < @empty_wedge { wedge } else { none }
 }
 
 // Whether `found` is the smallest wedge within reach, or is none because there's no such wedge.
@@ -87,17 +90,18 @@ pub spec fn Canvas.wins_at(self, found: Int?, x: Int, y: Int) -> Bool {
       or (width(@edges, wedge) == width(@edges, other) and wedge <= other))
 }
 
-// The last wedge starts with the whole ring.
+// The empty wedge starts with the whole ring.
 pub fn Canvas.new(take ring: Ring, take colors: List<Color>, reach: Reach = 0) -> Canvas {
   require colors.size > 0
 
+  empty_wedge = colors.size - 1
   var picture = List.filled(ring.diameter * ring.diameter, u32(0))
-  ring.fill(0, ring.pixel_count(), colors[colors.size - 1], is_faded: false, edit picture)
+  ring.fill(0, ring.pixel_count(), colors[empty_wedge], is_faded: false, edit picture)
 
   var edges = List.filled(colors.size, 0)
   edges.push(ring.pixel_count())
   rank_table: List<u32> = if reach > 0 { ring.rank_table() } else { [] }
-  Canvas { ring, colors, edges, picture, reach, rank_table }
+  Canvas { ring, colors, empty_wedge, edges, picture, reach, rank_table }
 }
 
 // Repaints each pixel whose owner or fading changes, once, and returns how many there were.
@@ -112,9 +116,9 @@ pub fn Canvas.repaint(edit self, edges: [Int], highlight: Int?) -> Int {
   // The picture's contents wouldn't show a pixel that's painted again in the same color.
   claim before Ring.fill(_, start, end, _, _, _) {
     every rank in start..end {
-      (owner, count) = (owner_of(edges, rank), edges.size - 1)
+      (owner, empty_wedge) = (owner_of(edges, rank), old @empty_wedge)
       changes_owner(old @edges, edges, rank)
-        or is_faded(owner, old @highlight, count) != is_faded(owner, highlight, count)
+        or is_faded(owner, old @highlight, empty_wedge) != is_faded(owner, highlight, empty_wedge)
     }
   }
 
@@ -126,14 +130,14 @@ pub fn Canvas.repaint(edit self, edges: [Int], highlight: Int?) -> Int {
       pixel
         == if @ring.rank_of(offset) is some(rank) and rank < edges[wedge] {
           owner = owner_of(edges, rank)
-          @ring.tinted(rank, @colors[owner], is_faded(owner, highlight, @colors.size))
+          @ring.tinted(rank, @colors[owner], is_faded(owner, highlight, @empty_wedge))
         } else {
           (old @picture)[offset]
         }
     }
 
-    fades = is_faded(wedge, highlight, @colors.size)
-    is_all_stale = changes_fading(wedge, @highlight, highlight, @colors.size)
+    fades = is_faded(wedge, highlight, @empty_wedge)
+    is_all_stale = changes_fading(wedge, @highlight, highlight, @empty_wedge)
     [behind, ahead] = stale_runs(wedge, @edges, edges, is_all_stale)
     proof gains_are_the_changes(wedge, @edges, edges, @ring.pixel_count())
     @ring.fill(behind.start, behind.end, color, fades, edit @picture)
@@ -160,10 +164,10 @@ pub fn Canvas.wedge_at(self, x: Int, y: Int) -> Int? {
     (@picture[y * @ring.diameter + x] & 0xff_ffff) == @colors[wedge]
   }
 
-  @wedge_of(try @ring.rank_at(x, y))
+  @wedge_of_rank(try @ring.rank_at(x, y))
 }
 
-// Returns the wedge that a tap means, which is never the bare ring. A tap right on a wedge means
+// Returns the wedge that a tap means, which is never the empty wedge. A tap right on a wedge means
 // that one, however small its neighbors are.
 pub fn Canvas.tapped_wedge(self, x: Int, y: Int) -> Int? {
   claim if @tappable(x, y) is some(wedge) {
@@ -172,7 +176,7 @@ pub fn Canvas.tapped_wedge(self, x: Int, y: Int) -> Int? {
     @is_smallest_near(result, x, y)
   }
 
-  if @wedge_at(x, y) is some(wedge) and wedge < @bare_wedge() { return wedge }
+  if @wedge_at(x, y) is some(wedge) and wedge < @empty_wedge { return wedge }
   if @reach == 0 { none } else { @smallest_within_reach(x, y) }
 }
 
@@ -215,18 +219,16 @@ fn Canvas.smallest_within_reach(self, x: Int, y: Int) -> Int? {
   smallest
 }
 
-// Like `wedge_at`, but it goes by the table, and is none on the bare ring too.
+// Like `wedge_at`, but it goes by the table, and is none on the empty wedge too.
 fn Canvas.tappable_at(self, x: Int, y: Int) -> Int? {
   proved require @reach > 0, 0 <= x < @ring.diameter, 0 <= y < @ring.diameter
   claim result == @tappable(x, y)
 
   rank = @rank_table[y * @ring.diameter + x]
-  if rank < @edges[@bare_wedge()] { @wedge_of(rank) } else { none }
+  if rank < @edges[@empty_wedge] { @wedge_of_rank(rank) } else { none }
 }
 
-fn Canvas.bare_wedge(self) -> Int { @colors.size - 1 }
-
-fn Canvas.wedge_of(self, rank: Int) -> Int { @edges.partition_point(edge => edge <= rank) - 1 }
+fn Canvas.wedge_of_rank(self, rank: Int) -> Int { @edges.partition_point(edge => edge <= rank) - 1 }
 
 // Whether wedge a has fewer pixels than b, or as many and comes first.
 fn Canvas.is_harder_to_hit(self, a: Int, b: Int) -> Bool {
@@ -255,12 +257,12 @@ pub spec fn Canvas.look_at(self, rank: Int) -> Look {
   require 0 <= rank < @ring.rank_count()
 
   wedge = owner_of(@edges, rank)
-  Look { wedge, is_faded: is_faded(wedge, @highlight, @colors.size) }
+  Look { wedge, is_faded: is_faded(wedge, @highlight, @empty_wedge) }
 }
 
 // The look that a wedge's pixels have now.
 pub fn Canvas.look(self, wedge: Int) -> Look {
-  Look { wedge, is_faded: is_faded(wedge, @highlight, @colors.size) }
+  Look { wedge, is_faded: is_faded(wedge, @highlight, @empty_wedge) }
 }
 
 // Returns a rank's column and row, and what's painted there.
@@ -274,8 +276,8 @@ pub fn Canvas.pixel_of(self, rank: Int) -> (Int, Int, u32) {
 // The ranks from `start` up to `end`.
 pub data Run { start: Int, end: Int }
 
-fn changes_fading(wedge: Int, before: Int?, after: Int?, wedge_count: Size) -> Bool {
-  before != after and is_faded(wedge, before, wedge_count) != is_faded(wedge, after, wedge_count)
+fn changes_fading(wedge: Int, before: Int?, after: Int?, empty_wedge: Int) -> Bool {
+  before != after and is_faded(wedge, before, empty_wedge) != is_faded(wedge, after, empty_wedge)
 }
 
 // The ranks of a wedge that need painting after a move. Unless they all do, it's those that the

@@ -32,7 +32,7 @@ test "after any moves, each pixel is painted by the wedge found there" (moves: L
   }
 }
 
-test "a highlight fades every other wedge but the last" {
+test "a highlight fades every other wedge but the empty one" {
   var canvas = Canvas.new(Ring.new(3, 1), [0xaa, 0xbb, 0xcc])
   _ = canvas.repaint([0, 3, 6, 8], none)
   expect canvas.repaint([0, 3, 6, 8], 1) == 3

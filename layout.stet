@@ -50,7 +50,7 @@ pub spec fn count_changes(before: [Int], after: [Int], pixels: Int) -> Int {
   range_list(0, pixels).count(rank => changes_owner(before, after, rank))
 }
 
-// Lays wedges of these sizes end to end, and adds a last one for any pixels that are left.
+// Lays wedges of these sizes end to end, and adds the empty wedge for any pixels that are left.
 pub fn edges_of(sizes: [Int], pixels: Int) -> List<Int> {
   proved require sizes.all(size => size >= 0), sizes.sum() <= pixels
   claim result.size == sizes.size + 2 and covers(result, pixels)

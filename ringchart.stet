@@ -102,12 +102,14 @@ pub type Chart {
   screen: Screen,
 }
   claim @amounts.size == @categories.size and @screen.wedge_count == @canvas.colors.size
-  claim @shares.sizes.size == @categories.size + 1 and @canvas.colors.size == @categories.size + 2
+  claim @shares.remainder_wedge == @categories.size
+  claim @canvas.empty_wedge == @shares.remainder_wedge + 1
+  claim @shares.sizes.size == @canvas.empty_wedge
   claim @amounts.sum() <= Int.max_value() and @level.is_part_of(@amounts)
   claim @level.comes_from(@amounts, @canvas.ring.pixel_count(), @visible_minimum)
   claim @shares == share_out(@level.amounts, @canvas.ring.pixel_count(), @visible_minimum)
   claim every wedge, category in @categories { @canvas.colors[wedge] == category.color }
-  claim @canvas.colors[@categories.size] == @remainder.color
+  claim @canvas.colors[@shares.remainder_wedge] == @remainder.color
 
   // Without this, the proof in an app that imports the package can't use `share_out`'s claims.
   claim share_out(@level.amounts, @canvas.ring.pixel_count(), @visible_minimum) returns _
@@ -165,7 +167,7 @@ spec fn is_made_alike(a: Chart, b: Chart) -> Bool {
     and a.empty_color() == b.empty_color()
 }
 
-spec fn Chart.empty_color(self) -> Color { @canvas.colors[@categories.size + 1] }
+spec fn Chart.empty_color(self) -> Color { @canvas.colors[@canvas.empty_wedge] }
 
 spec fn has_sizes(edges: [Int], sizes: [Int]) -> Bool {
   edges.size == sizes.size + 2 and every wedge, size in sizes { width(edges, wedge) == size }
@@ -246,7 +248,7 @@ pub fn Chart.animate_to(edit self, amounts: [Int], duration: Duration = 400ms) f
 // that are still too small form a new remainder, which can be opened in turn.
 pub fn Chart.open_remainder(edit self, duration: Duration = 400ms) fails CannotOpen {
   require duration >= 0s
-  spec had_remainder = (old self).is_due((old @categories).size)
+  spec had_remainder = (old self).is_due(old @shares.remainder_wedge)
   spec had_others = any index in 0..(old @categories).size { (old self).is_due(index) }
   claim succeeds == (had_remainder and had_others)
   claim if fails reason {
@@ -264,12 +266,12 @@ pub fn Chart.open_remainder(edit self, duration: Duration = 400ms) fails CannotO
     }
   }
 
-  claim if succeeds { @total() == (old self).slice(@categories.size).amount }
+  claim if succeeds { @total() == (old self).slice(@shares.remainder_wedge).amount }
   claim Canvas.repaint.calls.size <= 1
   claim never uses Ring.fill except [Canvas.repaint]
 
   proof remainder_decides_opening(self)
-  combined = @shares.amounts[@categories.size]
+  combined = @shares.amounts[@shares.remainder_wedge]
   if combined == 0 { fail :no_remainder }
   if combined == @level.total { fail :only_slice }
   @move_to(@amounts, @level.depth + 1, duration) catch _ { never }
@@ -309,7 +311,7 @@ fn Chart.move_to(edit self, amounts: [Int], depth: Int, duration: Duration) fail
   @amounts.copy_from(amounts)
 
   highlight = if @selection is some(target) {
-    holder_of(target, @level.amounts, @shares.sizes)
+    holder_of(target, @level.amounts, @shares)
   } else {
     none
   }
@@ -387,9 +389,9 @@ pub fn Chart.select(edit self, target: Target) fails BadSelection {
   claim Canvas.repaint.calls.size <= 1
   claim never uses Ring.fill except [Canvas.repaint]
 
-  proof due_slices_have_pixels(self, @categories.size)
-  wedge = holder_of(target, @level.amounts, @shares.sizes)
-    else fail why_not_held(target, @categories.size)
+  proof due_slices_have_pixels(self, @shares.remainder_wedge)
+  wedge =
+    holder_of(target, @level.amounts, @shares) else fail why_not_held(target, @categories.size)
   @selection = target
   @canvas.set_highlight(wedge)
 }
@@ -411,7 +413,7 @@ pub fn Chart.highlighted(self) -> Slice? {
     slice.holds(target) and @is_accurate(slice) and slice.pixel_count > 0
   }
 
-  claim if result is some(slice) { @canvas.highlight == @wedge_of(slice) }
+  claim if result is some(slice) { @canvas.highlight == @wedge_of_slice(slice) }
 
   wedge = try @canvas.highlight
   proof due_slices_have_pixels(self, wedge)
@@ -445,7 +447,8 @@ pub proof fn selection_goes_by_the_legend(chart: Chart, target: Target) {
   legend_has_wedge(chart, chart.holder(target))
   legend_has_wedge(chart, chart.canvas.highlight else 0)
   prove every slice in chart.slices() {
-    slice.holds(target) == (chart.is_held(target) and chart.holder(target) == chart.wedge_of(slice))
+    slice.holds(target)
+      == (chart.is_held(target) and chart.holder(target) == chart.wedge_of_slice(slice))
   } by {
     only_the_holder_holds(chart, slice, target)
   }
@@ -529,8 +532,8 @@ pub fn Chart.slices(self) -> List<Slice> {
   claim every slice in result { @is_accurate(slice) and slice.pixel_count > 0 }
 
   // It has each slice that's due, once and in order, and no other.
-  claim result.map(slice => @wedge_of(slice))
-    == range_list(0, @categories.size + 1).filter(wedge => @is_due(wedge))
+  claim result.map(slice => @wedge_of_slice(slice))
+    == range_list(0, @shares.remainder_wedge + 1).filter(wedge => @is_due(wedge))
 
   // They account for all of the level's money and all of the pixels, in the same proportions.
   spec total = @total()
@@ -552,7 +555,7 @@ pub fn Chart.slices(self) -> List<Slice> {
 
   var slices = List<Slice>()
   for wedge, size in @shares.sizes {
-    invariant slices.map(slice => @wedge_of(slice))
+    invariant slices.map(slice => @wedge_of_slice(slice))
       == range_list(0, wedge).filter(done => @is_due(done))
     invariant slices.sum(slice => slice.amount) == @shares.amounts[..wedge].sum()
     invariant slices.sum(slice => slice.pixel_count) == @shares.sizes[..wedge].sum()
@@ -575,7 +578,7 @@ pub fn Chart.slice_at(self, x: Int, y: Int) -> Slice? {
   // A tap on a slice names that slice, even if another has the same color or is smaller.
   claim if @canvas.tappable(x, y) is some(wedge) {
     result is some(slice)
-      and @wedge_of(slice) == wedge
+      and @wedge_of_slice(slice) == wedge
       and (@picture()[y * @canvas.ring.diameter + x] & 0xff_ffff) == slice.color
   }
 
@@ -586,7 +589,8 @@ pub fn Chart.slice_at(self, x: Int, y: Int) -> Slice? {
   claim if result is some(slice) {
     any column: Int {
       any row: Int {
-        is_within(reach, column - x, row - y) and @canvas.tappable(column, row) == @wedge_of(slice)
+        is_within(reach, column - x, row - y)
+          and @canvas.tappable(column, row) == @wedge_of_slice(slice)
       }
     }
   }
@@ -597,7 +601,8 @@ pub fn Chart.slice_at(self, x: Int, y: Int) -> Slice? {
     every row: Int {
       if is_within(reach, column - x, row - y) and @canvas.tappable(column, row) is not none {
         result is some(slice)
-          and (@canvas.tappable(x, y) is not none or @canvas.wins_at(@wedge_of(slice), column, row))
+          and (@canvas.tappable(x, y) is not none
+            or @canvas.wins_at(@wedge_of_slice(slice), column, row))
       }
     }
   }
@@ -619,7 +624,7 @@ pub fn Chart.anchor(self, target: Target) -> (Int, Int)? {
     }
   }
 
-  @canvas.anchor(try own_wedge(target, @categories.size))
+  @canvas.anchor(try own_wedge(target, @shares))
 }
 
 // Whether all that a slice says is true of the chart's categories, amounts and picture.
@@ -635,7 +640,7 @@ spec fn Chart.is_accurate(self, slice: Slice) -> Bool {
 
   // During an animation, it's the size that the slice will end with.
   edges = if @animation.move is some(move) { move.to } else { @canvas.edges }
-  matches_input and slice.pixel_count == count_owned(edges, @wedge_of(slice), @pixel_count())
+  matches_input and slice.pixel_count == count_owned(edges, @wedge_of_slice(slice), @pixel_count())
 }
 
 // Whether a category is in the level, but spent too little for a slice of its own.
@@ -659,25 +664,29 @@ spec fn Chart.is_due(self, wedge: Int) -> Bool {
 spec fn Chart.is_held(self, target: Target) -> Bool {
   match target {
     :category(index) => @level.amounts.get(index) is some(amount) and amount > 0
-    :remainder => @is_due(@categories.size)
+    :remainder => @is_due(@shares.remainder_wedge)
   }
 }
 
 // The wedge of that slice.
 spec fn Chart.holder(self, target: Target) -> Int {
-  if target is :category(index) and not @is_combined(index) { index } else { @categories.size }
+  if target is :category(index) and not @is_combined(index) {
+    index
+  } else {
+    @shares.remainder_wedge
+  }
 }
 
-spec fn Chart.wedge_of(self, slice: Slice) -> Int {
+spec fn Chart.wedge_of_slice(self, slice: Slice) -> Int {
   match slice.owner {
     :category(index) => index
-    :remainder(_) => @categories.size
+    :remainder(_) => @shares.remainder_wedge
   }
 }
 
 fn Chart.slice(self, wedge: Int) -> Slice {
-  proved require 0 <= wedge <= @categories.size
-  claim @wedge_of(result) == wedge and @is_accurate(result)
+  proved require 0 <= wedge <= @shares.remainder_wedge
+  claim @wedge_of_slice(result) == wedge and @is_accurate(result)
   claim result.amount >= 0 and result.pixel_count == @shares.sizes[wedge]
   claim result.pixel_count == 0 or @is_shared_out(result)
 
@@ -703,7 +712,7 @@ fn Chart.slice(self, wedge: Int) -> Slice {
 // The level's categories that spent something but have no slice of their own.
 fn Chart.combined_categories(self) -> List<Int> {
   claim result == range_list(0, @amounts.size).filter(index => @is_combined(index))
-  claim result.sum(index => @amounts.get(index) else 0) == @shares.amounts[@amounts.size]
+  claim result.sum(index => @amounts.get(index) else 0) == @shares.amounts[@shares.remainder_wedge]
 
   var combined = List<Int>()
   for index, amount in @level.amounts {

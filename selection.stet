@@ -1,5 +1,7 @@
 // What an app can select, and which wedge holds it.
 
+import ./shares as sharing { Shares }
+
 // A category, by its index, or the remainder.
 pub type Target = category(Int) | remainder
 
@@ -16,26 +18,29 @@ BadSelection is Shown {
   }
 }
 
-// A target's own wedge, or none if there's no such category. The remainder's comes after theirs.
-pub fn own_wedge(target: Target, category_count: Size) -> Int? {
+// A target's own wedge, or none if there's no such category.
+pub fn own_wedge(target: Target, shares: Shares) -> Int? {
   match target {
-    :category(index) => if 0 <= index < category_count { index } else { none }
-    :remainder => category_count
+    :category(index) => if 0 <= index < shares.remainder_wedge { index } else { none }
+    :remainder => shares.remainder_wedge
   }
 }
 
-// The wedge whose slice holds a target, given the amounts that were shared out and the sizes that
-// they got.
-pub fn holder_of(target: Target, amounts: [Int], sizes: [Int]) -> Int? {
-  proved require sizes.size == amounts.size + 1
+// The wedge whose slice holds a target, given the amounts that were shared out.
+pub fn holder_of(target: Target, amounts: [Int], shares: Shares) -> Int? {
+  proved require amounts.size <= shares.remainder_wedge < shares.sizes.size
 
-  remainder = amounts.size
   match target {
     :category(index) => {
       amount = try amounts.get(index)
-      if sizes[index] > 0 { index } else if amount > 0 { remainder } else { none }
+      if shares.sizes[index] > 0 { return index }
+      if amount > 0 { shares.remainder_wedge } else { none }
     }
-    :remainder => if sizes[remainder] > 0 { remainder } else { none }
+    :remainder => if shares.sizes[shares.remainder_wedge] > 0 {
+      shares.remainder_wedge
+    } else {
+      none
+    }
   }
 }
 

@@ -8,8 +8,8 @@ const max_list_size = 1 << 48
 pub const max_int = Int.max_value()
 
 // What each slice stands for, and how many pixels it gets. Both lists have an item for each
-// category, which is 0 if it has no slice of its own, and then one for the remainder.
-pub data Shares { amounts: List<Int>, sizes: List<Int> }
+// category, which is 0 if it has no slice of its own, and then one at `remainder_wedge`.
+pub data Shares { amounts: List<Int>, sizes: List<Int>, remainder_wedge: Int }
 
 // `negative` holds the category's index.
 pub type BadAmounts = negative(Int) | total_too_large
@@ -52,7 +52,9 @@ pub fn share_out(amounts: [Int], pixels: Size, minimum: Int) -> Shares fails Bad
   claim terminates
   claim succeeds == (amounts.all(amount => amount >= 0) and total <= Int.max_value())
   claim if succeeds {
-    result.amounts.size == remainder + 1 and result.sizes.size == remainder + 1
+    result.remainder_wedge == remainder
+      and result.amounts.size == remainder + 1
+      and result.sizes.size == remainder + 1
   }
 
   // All of the money and all of the pixels are accounted for, in the same proportions.
@@ -94,8 +96,9 @@ pub fn share_out(amounts: [Int], pixels: Size, minimum: Int) -> Shares fails Bad
 
   spent = add_up(amounts)
   combined = combine_small(amounts, spent, pixels, minimum)
+  remainder_wedge = amounts.size
   if spent == 0 {
-    return Shares { amounts: combined, sizes: List.filled(amounts.size + 1, 0) }
+    return Shares { amounts: combined, sizes: List.filled(combined.size, 0), remainder_wedge }
   }
 
   sizes = apportion(combined, spent, pixels)
@@ -105,7 +108,7 @@ pub fn share_out(amounts: [Int], pixels: Size, minimum: Int) -> Shares fails Bad
       and (is_too_small(combined[i], spent, pixels, minimum) or size >= minimum)
   }
 
-  Shares { amounts: combined, sizes }
+  Shares { amounts: combined, sizes, remainder_wedge }
 }
 
 pub fn add_up(amounts: [Int]) -> Int fails BadAmounts {

@@ -35,7 +35,7 @@ test "the largest total is shared exactly" {
 
 test "a category at the minimum keeps its slice, and those below it are combined" {
   expect share_out([871, 49, 50, 0, 30], 100, 5)
-    == Shares { amounts: [871, 0, 50, 0, 0, 79], sizes: [87, 0, 5, 0, 0, 8] }
+    == Shares { amounts: [871, 0, 50, 0, 0, 79], sizes: [87, 0, 5, 0, 0, 8], remainder_wedge: 5 }
 }
 
 test "a cent beside a fortune gets one pixel, and no more" {

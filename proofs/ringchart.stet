@@ -2,16 +2,16 @@ part of ringchart
 
 // Whether a slice has the money and the pixels, at least one, that its wedge was given.
 spec fn Chart.is_shared_out(self, slice: Slice) -> Bool {
-  wedge = @wedge_of(slice)
-  0 <= wedge <= @categories.size
-    and (wedge == @categories.size) == (slice.owner is :remainder(_))
+  wedge = @wedge_of_slice(slice)
+  0 <= wedge <= @shares.remainder_wedge
+    and (wedge == @shares.remainder_wedge) == (slice.owner is :remainder(_))
     and slice.amount == @shares.amounts[wedge]
     and slice.pixel_count == @shares.sizes[wedge]
     and slice.pixel_count > 0
 }
 
 proof fn due_slices_have_pixels(chart: Chart, wedge: Int) {
-  require 0 <= wedge <= chart.categories.size
+  require 0 <= wedge <= chart.shares.remainder_wedge
   claim chart.is_due(wedge) == (chart.shares.sizes[wedge] > 0)
   claim chart.shares.sizes[wedge] >= 0 and chart.shares.amounts[wedge] >= 0
   claim (chart.shares.sizes[wedge] > 0) == (chart.shares.amounts[wedge] > 0)
@@ -28,9 +28,9 @@ proof fn due_slices_have_pixels(chart: Chart, wedge: Int) {
 }
 
 proof fn only_the_holder_holds(chart: Chart, slice: Slice, target: Target) {
-  require chart.is_accurate(slice), chart.is_due(chart.wedge_of(slice))
+  require chart.is_accurate(slice), chart.is_due(chart.wedge_of_slice(slice))
   claim slice.holds(target)
-    == (chart.is_held(target) and chart.holder(target) == chart.wedge_of(slice))
+    == (chart.is_held(target) and chart.holder(target) == chart.wedge_of_slice(slice))
 
   if target is :category(index) { members_are_the_combined(chart, index, chart.amounts.size) }
 }
@@ -45,15 +45,15 @@ proof fn members_are_the_combined(chart: Chart, member: Int, count: Int) {
 }
 
 proof fn legend_has_wedge(chart: Chart, wedge: Int) {
-  claim if 0 <= wedge <= chart.categories.size and chart.is_due(wedge) {
-    any slice in chart.slices() { chart.wedge_of(slice) == wedge }
+  claim if 0 <= wedge <= chart.shares.remainder_wedge and chart.is_due(wedge) {
+    any slice in chart.slices() { chart.wedge_of_slice(slice) == wedge }
   }
 
-  due_wedges_are_listed(chart, wedge, chart.categories.size + 1)
+  due_wedges_are_listed(chart, wedge, chart.shares.remainder_wedge + 1)
 
   // The wedge's position in the legend gives the slice.
-  if chart.slices().map(slice => chart.wedge_of(slice)).find(wedge) is some(at) {
-    prove chart.wedge_of(chart.slices()[at]) == wedge
+  if chart.slices().map(slice => chart.wedge_of_slice(slice)).find(wedge) is some(at) {
+    prove chart.wedge_of_slice(chart.slices()[at]) == wedge
   }
 }
 
@@ -69,11 +69,11 @@ proof fn due_wedges_are_listed(chart: Chart, due: Int, count: Int) {
 
 // The remainder's amount says whether there's a remainder, and whether it's the only slice.
 proof fn remainder_decides_opening(chart: Chart) {
-  spec count = chart.categories.size
-  spec combined = chart.shares.amounts[count]
+  spec remainder = chart.shares.remainder_wedge
+  spec combined = chart.shares.amounts[remainder]
   claim combined == opened(chart.level.amounts, chart.pixel_count(), chart.visible_minimum).sum()
-  claim 0 <= combined <= chart.level.total and (combined > 0) == chart.is_due(count)
-  claim (combined < chart.level.total) == any index in 0..count { chart.is_due(index) }
+  claim 0 <= combined <= chart.level.total and (combined > 0) == chart.is_due(remainder)
+  claim (combined < chart.level.total) == any index in 0..remainder { chart.is_due(index) }
 
   shares_follow_the_level(
     chart.level.amounts,
@@ -83,9 +83,9 @@ proof fn remainder_decides_opening(chart: Chart) {
   )
 
   // The remainder has money just if it's due.
-  due_slices_have_pixels(chart, count)
-  spec kept = chart.shares.amounts[..count]
-  prove every index in 0..count {
+  due_slices_have_pixels(chart, remainder)
+  spec kept = chart.shares.amounts[..remainder]
+  prove every index in 0..remainder {
     kept[index] >= 0 and chart.is_due(index) == (kept[index] > 0)
   } by {
     // So has each category's own slice.
@@ -93,20 +93,20 @@ proof fn remainder_decides_opening(chart: Chart) {
   }
 
   prove kept.sum() + combined == chart.level.total
-  prove (kept.sum() > 0) == any index in 0..count { kept[index] > 0 }
+  prove (kept.sum() > 0) == any index in 0..remainder { kept[index] > 0 }
 }
 
 proof fn shares_follow_the_level(amounts: [Int], shares: Shares, pixels: Size, minimum: Int) {
   require pixels > 0, 0 < minimum <= Int.max_value(), amounts.size < 1 << 48
   require shares == share_out(amounts, pixels, minimum)
-  claim (shares.sizes[amounts.size] > 0) == any amount in amounts {
+  claim (shares.sizes[shares.remainder_wedge] > 0) == any amount in amounts {
     amount > 0 and is_too_small(amount, amounts.sum(), pixels, minimum)
   }
 
-  claim shares.amounts[amounts.size] == opened(amounts, pixels, minimum).sum()
+  claim shares.amounts[shares.remainder_wedge] == opened(amounts, pixels, minimum).sum()
 
   // The remainder has what the categories didn't keep, so it has money if any was combined.
-  spec kept = shares.amounts[..amounts.size]
+  spec kept = shares.amounts[..shares.remainder_wedge]
   sums_differ_if_items_do(kept, amounts)
   parts_add_up(kept, opened(amounts, pixels, minimum), amounts)
 }
