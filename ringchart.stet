@@ -17,7 +17,7 @@ import ./layout { count_changes, count_owned, covers, edges_of, wedge_owns_its_w
 import ./levels { Level, can_open, descend, opened }
 import ./ring as rings
 import ./screen as screens { Screen }
-import ./selection as selecting { holder_of, own_wedge, why_not_held }
+import ./selection as selecting { carry_over, holder_of, own_wedge, why_not_held }
 import ./shares as sharing { Shares, is_fair, is_too_small, share_out }
 
 part proofs/ringchart
@@ -304,19 +304,15 @@ fn Chart.move_to(edit self, amounts: [Int], depth: Int, duration: Duration) fail
 
   pixels = @pixel_count()
   level = descend(amounts, depth, pixels, @visible_minimum)
-  if level.depth != @level.depth and @selection == :remainder { @selection = none }
-  @shares = share_out(level.amounts, pixels, @visible_minimum) catch _ { never }
-  proof shares_follow_the_level(level.amounts, @shares, pixels, @visible_minimum)
-  @level = level
+  shares = share_out(level.amounts, pixels, @visible_minimum) catch _ { never }
+  proof shares_follow_the_level(level.amounts, shares, pixels, @visible_minimum)
+  (selection, highlight) =
+    carry_over(@selection, level.depth != @level.depth, level.amounts, shares)
+
   @amounts.copy_from(amounts)
-
-  highlight = if @selection is some(target) {
-    holder_of(target, @level.amounts, @shares)
-  } else {
-    none
-  }
-
-  if highlight is none { @selection = none }
+  @level = level
+  @shares = shares
+  @selection = selection
 
   to = edges_of(@shares.sizes, pixels)
   if @animation.set_off(@canvas.edges, to, duration) is some(edges) {

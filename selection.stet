@@ -1,4 +1,4 @@
-// What an app can select, and which wedge holds it.
+// What an app can select, which wedge holds it, and when a selection ends.
 
 import ./shares as sharing { Shares }
 
@@ -30,18 +30,29 @@ pub fn own_wedge(target: Target, shares: Shares) -> Int? {
 pub fn holder_of(target: Target, amounts: [Int], shares: Shares) -> Int? {
   proved require amounts.size <= shares.remainder_wedge < shares.sizes.size
 
+  (sizes, remainder) = (shares.sizes[..], shares.remainder_wedge)
   match target {
     :category(index) => {
       amount = try amounts.get(index)
-      if shares.sizes[index] > 0 { return index }
-      if amount > 0 { shares.remainder_wedge } else { none }
+      if sizes[index] > 0 { index } else if amount > 0 { remainder } else { none }
     }
-    :remainder => if shares.sizes[shares.remainder_wedge] > 0 {
-      shares.remainder_wedge
-    } else {
-      none
-    }
+    :remainder => if sizes[remainder] > 0 { remainder } else { none }
   }
+}
+
+// What's still selected in a new legend, and the wedge that holds it. At a new depth the remainder
+// is a different one, so a selection of it ends.
+pub fn carry_over(
+  selection: Target?,
+  is_new_depth: Bool,
+  amounts: [Int],
+  shares: Shares,
+) -> (Target?, Int?) {
+  proved require amounts.size <= shares.remainder_wedge < shares.sizes.size
+
+  target = selection else return (none, none)
+  if is_new_depth and target is :remainder { return (none, none) }
+  if holder_of(target, amounts, shares) is some(wedge) { (target, wedge) } else { (none, none) }
 }
 
 // Why a target that no slice holds can't be selected.
