@@ -1,6 +1,6 @@
 // Works out what a ring stands for once its remainder has been opened some number of times.
 
-import ./shares { BadAmounts, add_up, is_below_minimum, is_too_small, max_int }
+import ./shares { BadAmounts, add_up, are_acceptable, is_below_minimum, is_too_small, max_int }
 
 // It has an amount for every category, which is 0 for those that are outside the level.
 pub data Level { depth: Int, amounts: List<Int>, total: Int }
@@ -43,7 +43,7 @@ pub spec fn Level.is_part_of(self, amounts: [Int]) -> Bool {
 // Opens the remainder `depth` times, or as often as the amounts allow.
 pub fn descend(amounts: [Int], depth: Int, pixels: Size, minimum: Int) -> Level fails BadAmounts {
   proved require depth >= 0
-  claim succeeds == (amounts.all(amount => amount >= 0) and amounts.sum() <= Int.max_value())
+  claim succeeds == are_acceptable(amounts)
   claim if fails reason { reason.is_true_of(amounts) }
   claim if succeeds {
     result.comes_from(amounts, pixels, minimum) and result.is_part_of(amounts)

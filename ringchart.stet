@@ -18,7 +18,7 @@ import ./levels { Level, can_open, descend, opened }
 import ./ring as rings
 import ./screen as screens { Screen }
 import ./selection as selecting { carry_over, holder_of, own_wedge, why_not_held }
-import ./shares as sharing { Shares, is_fair, is_too_small, share_out }
+import ./shares as sharing { Shares, are_acceptable, is_fair, is_too_small, share_out }
 
 part proofs/ringchart
 
@@ -209,7 +209,7 @@ pub fn Chart.new(
 // keep the depth, or as much of it as they allow. If they're refused, the chart stays as it was.
 pub fn Chart.show(edit self, amounts: [Int]) fails BadAmounts {
   require amounts.size == @category_count()
-  claim succeeds == (amounts.all(amount => amount >= 0) and amounts.sum() <= Int.max_value())
+  claim succeeds == are_acceptable(amounts)
   claim if fails reason { reason.is_true_of(amounts) }
   claim if succeeds {
     @amounts == amounts and @is_opened_toward(old @level.depth) and not @is_animating()
@@ -232,7 +232,7 @@ pub fn Chart.show(edit self, amounts: [Int]) fails BadAmounts {
 // once.
 pub fn Chart.animate_to(edit self, amounts: [Int], duration: Duration = 400ms) fails BadAmounts {
   require amounts.size == @category_count(), duration >= 0s
-  claim succeeds == (amounts.all(amount => amount >= 0) and amounts.sum() <= Int.max_value())
+  claim succeeds == are_acceptable(amounts)
   claim if fails reason { reason.is_true_of(amounts) and identical(self, old self) }
   claim if succeeds { @amounts == amounts and @is_opened_toward(old @level.depth) }
   claim if succeeds { @sets_off_from(old self, duration) }
@@ -296,7 +296,7 @@ pub fn Chart.close_remainder(edit self, duration: Duration = 400ms) fails Nothin
 // Every change to the legend goes through here.
 fn Chart.move_to(edit self, amounts: [Int], depth: Int, duration: Duration) fails BadAmounts {
   proved require amounts.size == @categories.size, depth >= 0, duration >= 0s
-  claim succeeds == (amounts.all(amount => amount >= 0) and amounts.sum() <= Int.max_value())
+  claim succeeds == are_acceptable(amounts)
   claim if fails reason { reason.is_true_of(amounts) and identical(self, old self) }
   claim if succeeds { @amounts == amounts and @is_opened_toward(depth) }
   claim if succeeds { @sets_off_from(old self, duration) }

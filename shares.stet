@@ -11,6 +11,11 @@ pub const max_int = Int.max_value()
 // category, which is 0 if it has no slice of its own, and then one at `remainder_wedge`.
 pub data Shares { amounts: List<Int>, sizes: List<Int>, remainder_wedge: Int }
 
+// Whether a ring can show these amounts: none is negative, and their total fits in an Int.
+pub spec fn are_acceptable(amounts: [Int]) -> Bool {
+  amounts.all(amount => amount >= 0) and amounts.sum() <= max_int
+}
+
 // `negative` holds the category's index.
 pub type BadAmounts = negative(Int) | total_too_large
 
@@ -50,7 +55,7 @@ pub fn share_out(amounts: [Int], pixels: Size, minimum: Int) -> Shares fails Bad
   spec remainder = amounts.size
   claim never panics
   claim terminates
-  claim succeeds == (amounts.all(amount => amount >= 0) and total <= Int.max_value())
+  claim succeeds == are_acceptable(amounts)
   claim if succeeds {
     result.remainder_wedge == remainder
       and result.amounts.size == remainder + 1
@@ -112,7 +117,7 @@ pub fn share_out(amounts: [Int], pixels: Size, minimum: Int) -> Shares fails Bad
 }
 
 pub fn add_up(amounts: [Int]) -> Int fails BadAmounts {
-  claim succeeds == (amounts.all(amount => amount >= 0) and amounts.sum() <= Int.max_value())
+  claim succeeds == are_acceptable(amounts)
   claim if succeeds { result == amounts.sum() }
 
   if amounts.find_where(amount => amount < 0) is some(index) { fail :negative(index) }
