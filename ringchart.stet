@@ -20,7 +20,7 @@ import ./screen as screens { Screen }
 import ./selection as selecting { carry_over, holder_of, own_wedge, why_not_held }
 import ./shares as sharing { Shares, are_acceptable, is_fair, is_too_small, share_out }
 
-part proofs/ringchart
+part chart/laws, chart/terms, proofs/ringchart
 
 pub type Ring = rings.Ring
 pub type Color = rings.Color
@@ -76,14 +76,6 @@ pub fn Slice.target(self) -> Target {
   match @owner {
     :category(index) => :category(index)
     :remainder(_) => :remainder
-  }
-}
-
-// Whether the target is this slice, or one of its members.
-spec fn Slice.holds(self, target: Target) -> Bool {
-  match @owner {
-    :category(own) => target is :category(index) and index == own
-    :remainder(members) => if target is :category(index) { members.has(index) } else { true }
   }
 }
 
@@ -158,20 +150,6 @@ pub type Chart {
             none
           }
   }
-
-spec fn is_made_alike(a: Chart, b: Chart) -> Bool {
-  identical(a.canvas.ring, b.canvas.ring)
-    and a.categories == b.categories
-    and a.remainder == b.remainder
-    and a.visible_minimum == b.visible_minimum
-    and a.empty_color() == b.empty_color()
-}
-
-spec fn Chart.empty_color(self) -> Color { @canvas.colors[@canvas.empty_wedge] }
-
-spec fn has_sizes(edges: [Int], sizes: [Int]) -> Bool {
-  edges.size == sizes.size + 2 and every wedge, size in sizes { width(edges, wedge) == size }
-}
 
 // Makes a chart in which nothing has been spent. Its slices will run clockwise from twelve o'clock
 // in the order of `categories`, with the remainder last.
@@ -322,18 +300,6 @@ fn Chart.move_to(edit self, amounts: [Int], depth: Int, duration: Duration) fail
   }
 }
 
-// Whether it's at this depth, or short of it at the deepest level that its amounts allow.
-spec fn Chart.is_opened_toward(self, depth: Int) -> Bool {
-  @level.depth == depth
-    or (@level.depth < depth and not can_open(@level.amounts, @pixel_count(), @visible_minimum))
-}
-
-// Unless the duration is 0, nothing jumps, and any animation sets off from what was painted.
-spec fn Chart.sets_off_from(self, before: Chart, duration: Duration) -> Bool {
-  (duration == 0s or @canvas.edges == before.canvas.edges)
-    and @animation.sets_off_from(before.animation, before.canvas.edges, duration)
-}
-
 // Paints the next frame, given the time since the last one. It rewrites only the pixels that change
 // owner, and returns how many those were.
 pub fn Chart.advance(edit self, elapsed: Duration) -> Int {
@@ -416,47 +382,6 @@ pub fn Chart.highlighted(self) -> Slice? {
   slice = @slice(wedge)
   proof only_the_holder_holds(self, slice, @selection else :remainder)
   slice
-}
-
-// On every frame, a slice's pixel is faded just if a tap there names a slice other than the
-// highlighted one. The empty part never is, though a tap on it may reach a slice.
-pub proof fn only_other_slices_fade(chart: Chart, x: Int, y: Int) {
-  spec ring = chart.canvas.ring
-
-  require 0 <= x < chart.canvas.ring.diameter, 0 <= y < chart.canvas.ring.diameter
-
-  claim if ring.rank_of(y * ring.diameter + x) is some(rank) {
-    tapped = if chart.canvas.tappable(x, y) is none { none } else { chart.slice_at(x, y) }
-    is_other = tapped is some(slice)
-      and chart.highlighted() is some(bright)
-      and slice.target() != bright.target()
-    chart.picture()[y * ring.diameter + x]
-      == ring.tinted(rank, tapped?.color else chart.empty_color(), is_other)
-  }
-}
-
-// What can be selected, and what's highlighted, go by the legend.
-pub proof fn selection_goes_by_the_legend(chart: Chart, target: Target) {
-  claim chart.is_held(target) == chart.slices().any(slice => slice.holds(target))
-  claim if chart.highlighted() is some(slice) { chart.slices().has(slice) }
-
-  legend_has_wedge(chart, chart.holder(target))
-  legend_has_wedge(chart, chart.canvas.highlight else 0)
-  prove every slice in chart.slices() {
-    slice.holds(target)
-      == (chart.is_held(target) and chart.holder(target) == chart.wedge_of_slice(slice))
-  } by {
-    only_the_holder_holds(chart, slice, target)
-  }
-}
-
-// However two charts got to the same amounts, depth and selection, they look the same at rest.
-pub proof fn history_leaves_no_trace(a: Chart, b: Chart) {
-  require is_made_alike(a, b), a.amounts == b.amounts, not a.is_animating(), not b.is_animating()
-  require a.depth() == b.depth(), a.selection == b.selection
-  claim a.picture() == b.picture()
-
-  sizes_fix_the_edges(a.canvas.edges, b.canvas.edges, a.shares.sizes, a.pixel_count())
 }
 
 pub fn Chart.is_animating(self) -> Bool { @animation.move is not none }
@@ -621,63 +546,6 @@ pub fn Chart.anchor(self, target: Target) -> (Int, Int)? {
   }
 
   @canvas.anchor(try own_wedge(target, @shares))
-}
-
-// Whether all that a slice says is true of the chart's categories, amounts and picture.
-spec fn Chart.is_accurate(self, slice: Slice) -> Bool {
-  opaque
-  shown = Category { label: slice.label, color: slice.color }
-  matches_input = match slice.owner {
-    :category(index) => @categories.get(index) == shown and @amounts.get(index) == slice.amount
-    :remainder(members) => shown == @remainder
-      and members == range_list(0, @amounts.size).filter(index => @is_combined(index))
-      and slice.amount == members.sum(index => @amounts.get(index) else 0)
-  }
-
-  // During an animation, it's the size that the slice will end with.
-  edges = if @animation.move is some(move) { move.to } else { @canvas.edges }
-  matches_input and slice.pixel_count == count_owned(edges, @wedge_of_slice(slice), @pixel_count())
-}
-
-// Whether a category is in the level, but spent too little for a slice of its own.
-spec fn Chart.is_combined(self, index: Int) -> Bool {
-  @level.amounts.get(index) is some(amount)
-    and amount > 0
-    and is_too_small(amount, @level.amounts.sum(), @pixel_count(), @visible_minimum)
-}
-
-// Whether a category, or the remainder that comes after them, ought to have a slice.
-spec fn Chart.is_due(self, wedge: Int) -> Bool {
-  opaque
-  if @level.amounts.get(wedge) is some(amount) {
-    amount > 0 and not @is_combined(wedge)
-  } else {
-    any index in 0..@amounts.size { @is_combined(index) }
-  }
-}
-
-// Whether a slice of the legend holds the target.
-spec fn Chart.is_held(self, target: Target) -> Bool {
-  match target {
-    :category(index) => @level.amounts.get(index) is some(amount) and amount > 0
-    :remainder => @is_due(@shares.remainder_wedge)
-  }
-}
-
-// The wedge of that slice.
-spec fn Chart.holder(self, target: Target) -> Int {
-  if target is :category(index) and not @is_combined(index) {
-    index
-  } else {
-    @shares.remainder_wedge
-  }
-}
-
-spec fn Chart.wedge_of_slice(self, slice: Slice) -> Int {
-  match slice.owner {
-    :category(index) => index
-    :remainder(_) => @shares.remainder_wedge
-  }
 }
 
 fn Chart.slice(self, wedge: Int) -> Slice {

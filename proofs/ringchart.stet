@@ -1,15 +1,5 @@
 part of ringchart
 
-// Whether a slice has the money and the pixels, at least one, that its wedge was given.
-spec fn Chart.is_shared_out(self, slice: Slice) -> Bool {
-  wedge = @wedge_of_slice(slice)
-  0 <= wedge <= @shares.remainder_wedge
-    and (wedge == @shares.remainder_wedge) == (slice.owner is :remainder(_))
-    and slice.amount == @shares.amounts[wedge]
-    and slice.pixel_count == @shares.sizes[wedge]
-    and slice.pixel_count > 0
-}
-
 proof fn due_slices_have_pixels(chart: Chart, wedge: Int) {
   require 0 <= wedge <= chart.shares.remainder_wedge
   claim chart.is_due(wedge) == (chart.shares.sizes[wedge] > 0)
