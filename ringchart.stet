@@ -3,6 +3,8 @@
 // Make a `Ring` for the size that you want and a `Chart` for your categories. Give the chart its
 // amounts with `show`, or with `animate_to` and then `advance` on each frame. Put its `picture` on
 // the screen, and pass taps to `slice_at`. Then `select` what was tapped, or `open_remainder`.
+//
+// Every call on a chart is in this file. chart/terms.stet defines the words that their claims use.
 
 pub module
 
@@ -20,7 +22,7 @@ import ./screen as screens { Screen }
 import ./selection as selecting { carry_over, holder_of, own_wedge, why_not_held }
 import ./shares as sharing { Shares, are_acceptable, is_fair, is_too_small, share_out }
 
-part chart/laws, chart/terms, proofs/ringchart
+part chart/laws, chart/state, chart/terms, proofs/ringchart
 
 pub type Ring = rings.Ring
 pub type Color = rings.Color
@@ -29,23 +31,6 @@ pub type BadShape = rings.BadShape
 pub type BadAmounts = sharing.BadAmounts
 pub type Target = selecting.Target
 pub type BadSelection = selecting.BadSelection
-
-pub type CannotOpen = no_remainder | only_slice
-
-CannotOpen is Shown {
-  fn text(self) -> Text {
-    match self {
-      :no_remainder => "there's no remainder to open"
-      :only_slice => "the remainder is the only slice, so opening it would show nothing new"
-    }
-  }
-}
-
-pub data NothingOpen {}
-
-NothingOpen is Shown {
-  fn text(self) -> Text { "there's no open remainder to close" }
-}
 
 pub data Category { label: Text, color: Color }
 
@@ -79,77 +64,22 @@ pub fn Slice.target(self) -> Target {
   }
 }
 
-// The canvas has a wedge for each category, then one for the remainder, and last one for the empty
-// ring. A wedge that isn't needed has no pixels.
-pub type Chart {
-  categories: List<Category>,
-  remainder: Category,
-  visible_minimum: VisibleMinimum,
-  amounts: List<Int>,
-  level: Level,
-  shares: Shares,
-  canvas: Canvas,
-  animation: Animation,
-  selection: Target? = none,
-  screen: Screen,
+pub type CannotOpen = no_remainder | only_slice
+
+CannotOpen is Shown {
+  fn text(self) -> Text {
+    match self {
+      :no_remainder => "there's no remainder to open"
+      :only_slice => "the remainder is the only slice, so opening it would show nothing new"
+    }
+  }
 }
-  claim @amounts.size == @categories.size and @screen.wedge_count == @canvas.colors.size
-  claim @shares.remainder_wedge == @categories.size
-  claim @canvas.empty_wedge == @shares.remainder_wedge + 1
-  claim @shares.sizes.size == @canvas.empty_wedge
-  claim @amounts.sum() <= Int.max_value() and @level.is_part_of(@amounts)
-  claim @level.comes_from(@amounts, @canvas.ring.pixel_count(), @visible_minimum)
-  claim @shares == share_out(@level.amounts, @canvas.ring.pixel_count(), @visible_minimum)
-  claim every wedge, category in @categories { @canvas.colors[wedge] == category.color }
-  claim @canvas.colors[@shares.remainder_wedge] == @remainder.color
 
-  // Without this, the proof in an app that imports the package can't use `share_out`'s claims.
-  claim share_out(@level.amounts, @canvas.ring.pixel_count(), @visible_minimum) returns _
+pub data NothingOpen {}
 
-  // The wedges have the sizes that were shared out, or are on their way to them.
-  claim if @animation.move is some(move) {
-    move.from.size == @canvas.edges.size
-      and covers(move.from, @canvas.ring.pixel_count())
-      and covers(move.to, @canvas.ring.pixel_count())
-      and has_sizes(move.to, @shares.sizes)
-  } else {
-    has_sizes(@canvas.edges, @shares.sizes)
-  }
-
-  // What's painted is as far along as the animation is.
-  claim if @animation.move is some(move) {
-    @canvas.edges == between(move.from, move.to, move.progress)
-  }
-
-  // A slice holds whatever is selected, and that's the one that's painted as highlighted.
-  claim if @selection is some(target) {
-    @is_held(target) and @canvas.highlight == @holder(target)
-  } else {
-    @canvas.highlight is none
-  }
-
-  // Only `show` and `animate_to` change the amounts, and nothing changes what it was made with.
-  claim every method except [show, animate_to, move_to] { @amounts == old @amounts }
-  claim every method { is_made_alike(self, old self) }
-  claim every method { @canvas.reach == old @canvas.reach }
-
-  // Selecting, frames and flushes leave the depth alone.
-  claim every method except [show, animate_to, open_remainder, close_remainder, move_to] {
-    @level == old @level
-  }
-
-  // A selection lasts for as long as a slice holds it, and never comes back. One of the remainder
-  // itself also ends with any change of depth.
-  claim every pub method except [select, clear_selection] {
-    @selection
-      == if old @selection is some(target)
-          and @is_held(target)
-          and (target is :category(_) or @level.depth == old @level.depth) {
-            target
-          } else {
-            none
-          }
-  }
+NothingOpen is Shown {
+  fn text(self) -> Text { "there's no open remainder to close" }
+}
 
 // Makes a chart in which nothing has been spent. Its slices will run clockwise from twelve o'clock
 // in the order of `categories`, with the remainder last.
@@ -203,249 +133,6 @@ pub fn Chart.show(edit self, amounts: [Int]) fails BadAmounts {
   claim never uses Ring.fill except [Canvas.repaint]
 
   @animate_to(amounts, 0s)
-}
-
-// Like `show`, but the slices' boundaries then move to their new places as you call `advance`. They
-// start from wherever they are, even in the middle of another animation. A duration of 0 paints at
-// once.
-pub fn Chart.animate_to(edit self, amounts: [Int], duration: Duration = 400ms) fails BadAmounts {
-  require amounts.size == @category_count(), duration >= 0s
-  claim succeeds == are_acceptable(amounts)
-  claim if fails reason { reason.is_true_of(amounts) and identical(self, old self) }
-  claim if succeeds { @amounts == amounts and @is_opened_toward(old @level.depth) }
-  claim if succeeds { @sets_off_from(old self, duration) }
-
-  // Even painting at once is one move, which paints only the pixels whose owner or fading changes.
-  claim Canvas.repaint.calls.size <= 1
-  claim never uses Ring.fill except [Canvas.repaint]
-
-  @move_to(amounts, @level.depth, duration)
-}
-
-// Shares the whole ring among the remainder's members, and animates as `animate_to` does. Members
-// that are still too small form a new remainder, which can be opened in turn.
-pub fn Chart.open_remainder(edit self, duration: Duration = 400ms) fails CannotOpen {
-  require duration >= 0s
-  spec had_remainder = (old self).is_due(old @shares.remainder_wedge)
-  spec had_others = any index in 0..(old @categories).size { (old self).is_due(index) }
-  claim succeeds == (had_remainder and had_others)
-  claim if fails reason {
-    (reason is :only_slice) == had_remainder and identical(self, old self)
-  }
-
-  claim if succeeds {
-    @depth() == (old self).depth() + 1 and @sets_off_from(old self, duration)
-  }
-
-  // The ring now stands for the remainder's members and nobody else, and for exactly its money.
-  claim if succeeds {
-    every index, amount in @amounts {
-      @level.amounts[index] == if (old self).is_combined(index) { amount } else { 0 }
-    }
-  }
-
-  claim if succeeds { @total() == (old self).slice(@shares.remainder_wedge).amount }
-  claim Canvas.repaint.calls.size <= 1
-  claim never uses Ring.fill except [Canvas.repaint]
-
-  proof remainder_decides_opening(self)
-  combined = @shares.amounts[@shares.remainder_wedge]
-  if combined == 0 { fail :no_remainder }
-  if combined == @level.total { fail :only_slice }
-  @move_to(@amounts, @level.depth + 1, duration) catch _ { never }
-}
-
-// Goes back one level, and animates as `animate_to` does.
-pub fn Chart.close_remainder(edit self, duration: Duration = 400ms) fails NothingOpen {
-  require duration >= 0s
-  claim succeeds == ((old self).depth() > 0)
-  claim if fails { identical(self, old self) }
-  claim if succeeds {
-    @depth() == (old self).depth() - 1 and @sets_off_from(old self, duration)
-  }
-
-  claim Canvas.repaint.calls.size <= 1
-  claim never uses Ring.fill except [Canvas.repaint]
-
-  if @level.depth == 0 { fail NothingOpen {} }
-  @move_to(@amounts, @level.depth - 1, duration) catch _ { never }
-}
-
-// Every change to the legend goes through here.
-fn Chart.move_to(edit self, amounts: [Int], depth: Int, duration: Duration) fails BadAmounts {
-  proved require amounts.size == @categories.size, depth >= 0, duration >= 0s
-  claim succeeds == are_acceptable(amounts)
-  claim if fails reason { reason.is_true_of(amounts) and identical(self, old self) }
-  claim if succeeds { @amounts == amounts and @is_opened_toward(depth) }
-  claim if succeeds { @sets_off_from(old self, duration) }
-  claim Canvas.repaint.calls.size <= 1
-
-  pixels = @pixel_count()
-  level = descend(amounts, depth, pixels, @visible_minimum)
-  shares = share_out(level.amounts, pixels, @visible_minimum) catch _ { never }
-  proof shares_follow_the_level(level.amounts, shares, pixels, @visible_minimum)
-  (selection, highlight) =
-    carry_over(@selection, level.depth != @level.depth, level.amounts, shares)
-
-  @amounts.copy_from(amounts)
-  @level = level
-  @shares = shares
-  @selection = selection
-
-  to = edges_of(@shares.sizes, pixels)
-  if @animation.set_off(@canvas.edges, to, duration) is some(edges) {
-    _ = @canvas.repaint(edges, highlight)
-  } else {
-    @canvas.set_highlight(highlight)
-  }
-}
-
-// Paints the next frame, given the time since the last one. It rewrites only the pixels that change
-// owner, and returns how many those were.
-pub fn Chart.advance(edit self, elapsed: Duration) -> Int {
-  require elapsed >= 0s
-  claim @shares == old @shares
-  claim result == count_changes(old @canvas.edges, @canvas.edges, @pixel_count())
-
-  // One move paints the frame, and a move paints only the pixels that change owner.
-  claim Canvas.repaint.calls.size <= 1
-  claim never uses Ring.fill except [Canvas.repaint]
-
-  // No boundary goes backward, or past its new place.
-  claim if old @animation.move is some(running) {
-    every i, edge in @canvas.edges { is_on_the_way(edge, (old @canvas.edges)[i], running.to[i]) }
-  }
-
-  // It ends exactly when its time is up.
-  claim @animation.carries_on_from(old @animation, elapsed)
-
-  // An animation's first frame that takes time moves each boundary that has somewhere to go, or
-  // else it's a stall. That can't happen to one that follows a stall.
-  claim if old @animation.move is some(running) and running.elapsed == 0s and elapsed > 0s {
-    (@animation.is_stalled and not old @animation.is_stalled)
-      or every i, edge in @canvas.edges { edge != (old @canvas.edges)[i] or edge == running.to[i] }
-  }
-
-  edges = @animation.advance(elapsed) else return 0
-  @canvas.repaint(edges, @canvas.highlight)
-}
-
-// Highlights the slice that holds the target, by fading all of the others. The selection follows a
-// category into the remainder and out of it, and ends once no slice holds it.
-pub fn Chart.select(edit self, target: Target) fails BadSelection {
-  claim succeeds == (old self).is_held(target)
-  claim if fails reason {
-    identical(self, old self) and match reason {
-      :no_such_category(index) => target == :category(index) and @categories.get(index) is none
-      :not_in_legend(index) => target == :category(index) and @categories.get(index) is not none
-      :no_remainder => target is :remainder
-    }
-  }
-
-  // It moves no boundary and changes no timing.
-  claim if succeeds {
-    identical(self, Chart { ..old self, selection: target, canvas: @canvas })
-  }
-
-  claim @canvas.edges == old @canvas.edges
-  claim Canvas.repaint.calls.size <= 1
-  claim never uses Ring.fill except [Canvas.repaint]
-
-  proof due_slices_have_pixels(self, @shares.remainder_wedge)
-  wedge =
-    holder_of(target, @level.amounts, @shares) else fail why_not_held(target, @categories.size)
-  @selection = target
-  @canvas.set_highlight(wedge)
-}
-
-pub fn Chart.clear_selection(edit self) {
-  claim identical(self, Chart { ..old self, selection: none, canvas: @canvas })
-  claim @canvas.edges == old @canvas.edges
-  claim Canvas.repaint.calls.size <= 1
-  claim never uses Ring.fill except [Canvas.repaint]
-
-  @selection = none
-  @canvas.set_highlight(none)
-}
-
-// The slice of the legend that holds the selection, or none if nothing is selected.
-pub fn Chart.highlighted(self) -> Slice? {
-  claim (result is none) == (@selection is none)
-  claim if result is some(slice) and @selection is some(target) {
-    slice.holds(target) and @is_accurate(slice) and slice.pixel_count > 0
-  }
-
-  claim if result is some(slice) { @canvas.highlight == @wedge_of_slice(slice) }
-
-  wedge = try @canvas.highlight
-  proof due_slices_have_pixels(self, wedge)
-  slice = @slice(wedge)
-  proof only_the_holder_holds(self, slice, @selection else :remainder)
-  slice
-}
-
-pub fn Chart.is_animating(self) -> Bool { @animation.move is not none }
-
-pub fn Chart.category_count(self) -> Size { @categories.size }
-
-// How many remainders are open, one inside another.
-pub fn Chart.depth(self) -> Int { @level.depth }
-
-// The money that the whole ring now stands for.
-pub fn Chart.total(self) -> Int { @level.total }
-
-// How many pixels the ring has.
-pub fn Chart.pixel_count(self) -> Size { @canvas.ring.pixel_count() }
-
-// The square picture, row by row from the top. A pixel is a Color with its alpha in the top byte,
-// not premultiplied, and is 0 if it's off the ring.
-pub fn Chart.picture(self) -> [u32] { @canvas.picture }
-
-// Keeps a screen of your own up to date, without copying the whole picture. It calls
-// `put(x, y, pixel)` for each pixel whose owner or fading differs from what the screen last took
-// there, which at first is all of the ring's. If `put` fails, so does the flush, at once. That
-// pixel is then owed until the screen takes it, and those before it count as sent.
-pub fn Chart.flush<E>(edit self, put: fn(Int, Int, u32) fails E) fails E {
-  claim identical(self, Chart { ..old self, screen: @screen })
-  claim if succeeds {
-    every rank in 0..@pixel_count() { @screen.is_right(@canvas, rank) }
-  }
-
-  owed = @screen.owed(@canvas)
-  if owed.is_empty() { return }
-
-  for run in owed {
-    for rank in run.start..run.end {
-      (x, y, pixel) = @canvas.pixel_of(rank)
-      put(x, y, pixel) catch failure {
-        @screen.record_flush(@canvas, rank)
-        fail failure
-      }
-    }
-  }
-
-  @screen.record_flush(@canvas, @pixel_count())
-}
-
-// Tells the chart that the screen's contents are unknown, so that all of the ring's pixels are
-// owed. Call it after going back to a copy of a chart, and whenever anything else has drawn there.
-pub fn Chart.forget_screen(edit self) {
-  claim identical(self, Chart { ..old self, screen: @screen })
-  claim every rank in 0..@pixel_count() { not @screen.is_right(@canvas, rank) }
-
-  @screen = Screen.unknown(@canvas.colors.size)
-}
-
-// Blends one of the picture's pixels over a background, for a screen that has no alpha.
-pub fn blend(pixel: u32, background: Color) -> Color {
-  alpha = pixel >> 24
-  var color: u32 = 0
-  for shift in [0, 8, 16] {
-    (front, back) = ((pixel >> shift) & 0xff, (background >> shift) & 0xff)
-    color |= ((front * alpha + back * (255 - alpha) + 127) / 255) << shift
-  }
-
-  color
 }
 
 // The slices in clockwise order, as for a legend.
@@ -531,6 +218,148 @@ pub fn Chart.slice_at(self, x: Int, y: Int) -> Slice? {
   @slice(try @canvas.tapped_wedge(x, y))
 }
 
+// The square picture, row by row from the top. A pixel is a Color with its alpha in the top byte,
+// not premultiplied, and is 0 if it's off the ring.
+pub fn Chart.picture(self) -> [u32] { @canvas.picture }
+
+// Keeps a screen of your own up to date, without copying the whole picture. It calls
+// `put(x, y, pixel)` for each pixel whose owner or fading differs from what the screen last took
+// there, which at first is all of the ring's. If `put` fails, so does the flush, at once. That
+// pixel is then owed until the screen takes it, and those before it count as sent.
+pub fn Chart.flush<E>(edit self, put: fn(Int, Int, u32) fails E) fails E {
+  claim identical(self, Chart { ..old self, screen: @screen })
+  claim if succeeds {
+    every rank in 0..@pixel_count() { @screen.is_right(@canvas, rank) }
+  }
+
+  owed = @screen.owed(@canvas)
+  if owed.is_empty() { return }
+
+  for run in owed {
+    for rank in run.start..run.end {
+      (x, y, pixel) = @canvas.pixel_of(rank)
+      put(x, y, pixel) catch failure {
+        @screen.record_flush(@canvas, rank)
+        fail failure
+      }
+    }
+  }
+
+  @screen.record_flush(@canvas, @pixel_count())
+}
+
+// Tells the chart that the screen's contents are unknown, so that all of the ring's pixels are
+// owed. Call it after going back to a copy of a chart, and whenever anything else has drawn there.
+pub fn Chart.forget_screen(edit self) {
+  claim identical(self, Chart { ..old self, screen: @screen })
+  claim every rank in 0..@pixel_count() { not @screen.is_right(@canvas, rank) }
+
+  @screen = Screen.unknown(@canvas.colors.size)
+}
+
+// Like `show`, but the slices' boundaries then move to their new places as you call `advance`. They
+// start from wherever they are, even in the middle of another animation. A duration of 0 paints at
+// once.
+pub fn Chart.animate_to(edit self, amounts: [Int], duration: Duration = 400ms) fails BadAmounts {
+  require amounts.size == @category_count(), duration >= 0s
+  claim succeeds == are_acceptable(amounts)
+  claim if fails reason { reason.is_true_of(amounts) and identical(self, old self) }
+  claim if succeeds { @amounts == amounts and @is_opened_toward(old @level.depth) }
+  claim if succeeds { @sets_off_from(old self, duration) }
+
+  // Even painting at once is one move, which paints only the pixels whose owner or fading changes.
+  claim Canvas.repaint.calls.size <= 1
+  claim never uses Ring.fill except [Canvas.repaint]
+
+  @move_to(amounts, @level.depth, duration)
+}
+
+// Paints the next frame, given the time since the last one. It rewrites only the pixels that change
+// owner, and returns how many those were.
+pub fn Chart.advance(edit self, elapsed: Duration) -> Int {
+  require elapsed >= 0s
+  claim @shares == old @shares
+  claim result == count_changes(old @canvas.edges, @canvas.edges, @pixel_count())
+
+  // One move paints the frame, and a move paints only the pixels that change owner.
+  claim Canvas.repaint.calls.size <= 1
+  claim never uses Ring.fill except [Canvas.repaint]
+
+  // No boundary goes backward, or past its new place.
+  claim if old @animation.move is some(running) {
+    every i, edge in @canvas.edges { is_on_the_way(edge, (old @canvas.edges)[i], running.to[i]) }
+  }
+
+  // It ends exactly when its time is up.
+  claim @animation.carries_on_from(old @animation, elapsed)
+
+  // An animation's first frame that takes time moves each boundary that has somewhere to go, or
+  // else it's a stall. That can't happen to one that follows a stall.
+  claim if old @animation.move is some(running) and running.elapsed == 0s and elapsed > 0s {
+    (@animation.is_stalled and not old @animation.is_stalled)
+      or every i, edge in @canvas.edges { edge != (old @canvas.edges)[i] or edge == running.to[i] }
+  }
+
+  edges = @animation.advance(elapsed) else return 0
+  @canvas.repaint(edges, @canvas.highlight)
+}
+
+pub fn Chart.is_animating(self) -> Bool { @animation.move is not none }
+
+// Highlights the slice that holds the target, by fading all of the others. The selection follows a
+// category into the remainder and out of it, and ends once no slice holds it.
+pub fn Chart.select(edit self, target: Target) fails BadSelection {
+  claim succeeds == (old self).is_held(target)
+  claim if fails reason {
+    identical(self, old self) and match reason {
+      :no_such_category(index) => target == :category(index) and @categories.get(index) is none
+      :not_in_legend(index) => target == :category(index) and @categories.get(index) is not none
+      :no_remainder => target is :remainder
+    }
+  }
+
+  // It moves no boundary and changes no timing.
+  claim if succeeds {
+    identical(self, Chart { ..old self, selection: target, canvas: @canvas })
+  }
+
+  claim @canvas.edges == old @canvas.edges
+  claim Canvas.repaint.calls.size <= 1
+  claim never uses Ring.fill except [Canvas.repaint]
+
+  proof due_slices_have_pixels(self, @shares.remainder_wedge)
+  wedge =
+    holder_of(target, @level.amounts, @shares) else fail why_not_held(target, @categories.size)
+  @selection = target
+  @canvas.set_highlight(wedge)
+}
+
+pub fn Chart.clear_selection(edit self) {
+  claim identical(self, Chart { ..old self, selection: none, canvas: @canvas })
+  claim @canvas.edges == old @canvas.edges
+  claim Canvas.repaint.calls.size <= 1
+  claim never uses Ring.fill except [Canvas.repaint]
+
+  @selection = none
+  @canvas.set_highlight(none)
+}
+
+// The slice of the legend that holds the selection, or none if nothing is selected.
+pub fn Chart.highlighted(self) -> Slice? {
+  claim (result is none) == (@selection is none)
+  claim if result is some(slice) and @selection is some(target) {
+    slice.holds(target) and @is_accurate(slice) and slice.pixel_count > 0
+  }
+
+  claim if result is some(slice) { @canvas.highlight == @wedge_of_slice(slice) }
+
+  wedge = try @canvas.highlight
+  proof due_slices_have_pixels(self, wedge)
+  slice = @slice(wedge)
+  proof only_the_holder_holds(self, slice, @selection else :remainder)
+  slice
+}
+
 // Returns the column and row that a label should point at, for a category's own slice or for the
 // remainder. It's a pixel that the slice has painted now, near its middle, or none if it has none.
 pub fn Chart.anchor(self, target: Target) -> (Int, Int)? {
@@ -548,46 +377,74 @@ pub fn Chart.anchor(self, target: Target) -> (Int, Int)? {
   @canvas.anchor(try own_wedge(target, @shares))
 }
 
-fn Chart.slice(self, wedge: Int) -> Slice {
-  proved require 0 <= wedge <= @shares.remainder_wedge
-  claim @wedge_of_slice(result) == wedge and @is_accurate(result)
-  claim result.amount >= 0 and result.pixel_count == @shares.sizes[wedge]
-  claim result.pixel_count == 0 or @is_shared_out(result)
-
-  proof wedge_owns_its_width(
-    if @animation.move is some(move) { move.to } else { @canvas.edges },
-    wedge,
-    @pixel_count(),
-  )
-  pixel_count = @shares.sizes[wedge]
-  if @categories.get(wedge) is some(Category { label, color }) {
-    return Slice { owner: :category(wedge), label, color, amount: @amounts[wedge], pixel_count }
+// Shares the whole ring among the remainder's members, and animates as `animate_to` does. Members
+// that are still too small form a new remainder, which can be opened in turn.
+pub fn Chart.open_remainder(edit self, duration: Duration = 400ms) fails CannotOpen {
+  require duration >= 0s
+  spec had_remainder = (old self).is_due(old @shares.remainder_wedge)
+  spec had_others = any index in 0..(old @categories).size { (old self).is_due(index) }
+  claim succeeds == (had_remainder and had_others)
+  claim if fails reason {
+    (reason is :only_slice) == had_remainder and identical(self, old self)
   }
 
-  Slice {
-    owner: :remainder(@combined_categories()),
-    label: @remainder.label,
-    color: @remainder.color,
-    amount: @shares.amounts[wedge],
-    pixel_count,
+  claim if succeeds {
+    @depth() == (old self).depth() + 1 and @sets_off_from(old self, duration)
   }
+
+  // The ring now stands for the remainder's members and nobody else, and for exactly its money.
+  claim if succeeds {
+    every index, amount in @amounts {
+      @level.amounts[index] == if (old self).is_combined(index) { amount } else { 0 }
+    }
+  }
+
+  claim if succeeds { @total() == (old self).slice(@shares.remainder_wedge).amount }
+  claim Canvas.repaint.calls.size <= 1
+  claim never uses Ring.fill except [Canvas.repaint]
+
+  proof remainder_decides_opening(self)
+  combined = @shares.amounts[@shares.remainder_wedge]
+  if combined == 0 { fail :no_remainder }
+  if combined == @level.total { fail :only_slice }
+  @move_to(@amounts, @level.depth + 1, duration) catch _ { never }
 }
 
-// The level's categories that spent something but have no slice of their own.
-fn Chart.combined_categories(self) -> List<Int> {
-  claim result == range_list(0, @amounts.size).filter(index => @is_combined(index))
-  claim result.sum(index => @amounts.get(index) else 0) == @shares.amounts[@shares.remainder_wedge]
-
-  var combined = List<Int>()
-  for index, amount in @level.amounts {
-    // It has the combined categories so far, and they hold the money that has no slice.
-    invariant combined == range_list(0, index).filter(done => @is_combined(done))
-    invariant combined.sum(done => @amounts.get(done) else 0) + @shares.amounts[..index].sum()
-      == @level.amounts[..index].sum()
-
-    proof due_slices_have_pixels(self, index)
-    if amount > 0 and @shares.sizes[index] == 0 { combined.push(index) }
+// Goes back one level, and animates as `animate_to` does.
+pub fn Chart.close_remainder(edit self, duration: Duration = 400ms) fails NothingOpen {
+  require duration >= 0s
+  claim succeeds == ((old self).depth() > 0)
+  claim if fails { identical(self, old self) }
+  claim if succeeds {
+    @depth() == (old self).depth() - 1 and @sets_off_from(old self, duration)
   }
 
-  combined
+  claim Canvas.repaint.calls.size <= 1
+  claim never uses Ring.fill except [Canvas.repaint]
+
+  if @level.depth == 0 { fail NothingOpen {} }
+  @move_to(@amounts, @level.depth - 1, duration) catch _ { never }
+}
+
+// How many remainders are open, one inside another.
+pub fn Chart.depth(self) -> Int { @level.depth }
+
+// The money that the whole ring now stands for.
+pub fn Chart.total(self) -> Int { @level.total }
+
+pub fn Chart.category_count(self) -> Size { @categories.size }
+
+// How many pixels the ring has.
+pub fn Chart.pixel_count(self) -> Size { @canvas.ring.pixel_count() }
+
+// Blends one of the picture's pixels over a background, for a screen that has no alpha.
+pub fn blend(pixel: u32, background: Color) -> Color {
+  alpha = pixel >> 24
+  var color: u32 = 0
+  for shift in [0, 8, 16] {
+    (front, back) = ((pixel >> shift) & 0xff, (background >> shift) & 0xff)
+    color |= ((front * alpha + back * (255 - alpha) + 127) / 255) << shift
+  }
+
+  color
 }
