@@ -22,7 +22,7 @@ test "after any moves, each pixel is painted by the wedge found there" (moves: L
     _ = canvas.repaint(edges, none)
     for offset, pixel in canvas.picture {
       painter: Int? = if pixel == 0 { none } else { Int(pixel & 0xff) - 1 }
-      expect canvas.wedge_at(offset % diameter, offset / diameter) == painter
+      expect canvas.wedge_by_search(offset % diameter, offset / diameter) == painter
     }
 
     for wedge in 0..4 {

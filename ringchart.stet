@@ -184,21 +184,21 @@ pub fn Chart.slice_at(self, x: Int, y: Int) -> Slice? {
   claim if result is some(slice) { @is_accurate(slice) }
 
   // A tap on a slice names that slice, even if another has the same color or is smaller.
-  claim if @canvas.tappable(x, y) is some(wedge) {
+  claim if @canvas.slice_wedge_at(x, y) is some(wedge) {
     result is some(slice)
       and @wedge_of_slice(slice) == wedge
       and (@picture()[y * @canvas.ring.diameter + x] & 0xff_ffff) == slice.color
   }
 
   // With no reach, nothing else answers.
-  claim if reach == 0 and @canvas.tappable(x, y) is none { result is none }
+  claim if reach == 0 and @canvas.slice_wedge_at(x, y) is none { result is none }
 
   // It never names a slice that's out of reach.
   claim if result is some(slice) {
     any column: Int {
       any row: Int {
         is_within(reach, column - x, row - y)
-          and @canvas.tappable(column, row) == @wedge_of_slice(slice)
+          and @canvas.slice_wedge_at(column, row) == @wedge_of_slice(slice)
       }
     }
   }
@@ -207,15 +207,15 @@ pub fn Chart.slice_at(self, x: Int, y: Int) -> Slice? {
   // earliest.
   claim every column: Int {
     every row: Int {
-      if is_within(reach, column - x, row - y) and @canvas.tappable(column, row) is not none {
+      if is_within(reach, column - x, row - y) and @canvas.slice_wedge_at(column, row) is not none {
         result is some(slice)
-          and (@canvas.tappable(x, y) is not none
+          and (@canvas.slice_wedge_at(x, y) is not none
             or @canvas.wins_at(@wedge_of_slice(slice), column, row))
       }
     }
   }
 
-  @slice(try @canvas.tapped_wedge(x, y))
+  @slice(try @canvas.slice_wedge_at_or_near(x, y))
 }
 
 // The square picture, row by row from the top. A pixel is a Color with its alpha in the top byte,
@@ -364,7 +364,7 @@ pub fn Chart.highlighted(self) -> Slice? {
 // remainder. It's a pixel that the slice has painted now, near its middle, or none if it has none.
 pub fn Chart.anchor(self, target: Target) -> (Int, Int)? {
   // It's on the slice, and not just within reach of it.
-  claim if result is some((x, y)) { @canvas.tappable(x, y) is not none }
+  claim if result is some((x, y)) { @canvas.slice_wedge_at(x, y) is not none }
 
   // A tap there names the slice, and there's no anchor only if no tap would.
   claim if result is some((x, y)) { @slice_at(x, y) is some(slice) and slice.target() == target }

@@ -10,7 +10,7 @@ pub proof fn only_other_slices_fade(chart: Chart, x: Int, y: Int) {
   require 0 <= x < chart.canvas.ring.diameter, 0 <= y < chart.canvas.ring.diameter
 
   claim if ring.rank_of(y * ring.diameter + x) is some(rank) {
-    tapped = if chart.canvas.tappable(x, y) is none { none } else { chart.slice_at(x, y) }
+    tapped = if chart.canvas.slice_wedge_at(x, y) is none { none } else { chart.slice_at(x, y) }
     is_other = tapped is some(slice)
       and chart.highlighted() is some(bright)
       and slice.target() != bright.target()
