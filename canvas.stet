@@ -3,7 +3,7 @@
 // This file does the painting, and taps.stet answers the taps.
 
 import ./geometry { is_within }
-import ./layout { changes_owner, count_changes, covers, owner_of, width }
+import ./layout { Run, changes_owner, count_changes, covers, owner_of, width }
 import ./ring { Color, Ring }
 
 part taps, proofs/canvas
@@ -41,7 +41,7 @@ pub type Canvas {
   }
 
 // While one wedge is highlighted the others fade, except for the empty one.
-fn is_faded(wedge: Int, highlight: Int?, empty_wedge: Int) -> Bool {
+pub fn is_faded(wedge: Int, highlight: Int?, empty_wedge: Int) -> Bool {
   highlight is some(bright) and wedge != bright and wedge != empty_wedge
 }
 
@@ -120,36 +120,8 @@ pub fn Canvas.anchor(self, wedge: Int) -> (Int, Int)? {
 
   (start, end) = (@edges[wedge], @edges[wedge + 1])
   if start == end { return none }
-  (x, y, _) = @pixel_of(@ring.anchor_rank(start, end))
-  (x, y)
+  @ring.column_and_row(@ring.anchor_rank(start, end))
 }
-
-// A pixel's owner and fading, which decide what's painted there.
-pub data Look { wedge: Int, is_faded: Bool }
-
-// The look that's painted at a rank, by the claim on `picture`.
-pub spec fn Canvas.look_at(self, rank: Int) -> Look {
-  require 0 <= rank < @ring.rank_count()
-
-  wedge = owner_of(@edges, rank)
-  Look { wedge, is_faded: is_faded(wedge, @highlight, @empty_wedge) }
-}
-
-// The look that a wedge's pixels have now.
-pub fn Canvas.look(self, wedge: Int) -> Look {
-  Look { wedge, is_faded: is_faded(wedge, @highlight, @empty_wedge) }
-}
-
-// Returns a rank's column and row, and what's painted there.
-pub fn Canvas.pixel_of(self, rank: Int) -> (Int, Int, u32) {
-  proved require 0 <= rank < @ring.rank_count()
-
-  offset = @ring.offset(rank)
-  (offset % @ring.diameter, offset / @ring.diameter, @picture[offset])
-}
-
-// The ranks from `start` up to `end`.
-pub data Run { start: Int, end: Int }
 
 fn changes_fading(wedge: Int, before: Int?, after: Int?, empty_wedge: Int) -> Bool {
   before != after and is_faded(wedge, before, empty_wedge) != is_faded(wedge, after, empty_wedge)

@@ -1,5 +1,8 @@
 // Where wedges begin and end. Wedge w owns the ranks from `edges[w]` up to `edges[w + 1]`.
 
+// The ranks from `start` up to `end`.
+pub data Run { start: Int, end: Int }
+
 // Whether the wedges cover the ring, with no gap and no overlap.
 pub spec fn covers(edges: [Int], pixels: Int) -> Bool {
   edges.size >= 2

@@ -114,6 +114,13 @@ internal fn Ring.offset(self, rank: Int) -> Int {
   @ranked[rank] & offset_mask
 }
 
+internal fn Ring.column_and_row(self, rank: Int) -> (Int, Int) {
+  proved require 0 <= rank < @rank_count()
+
+  offset = @offset(rank)
+  (offset % @diameter, offset / @diameter)
+}
+
 // Paints the ranks from `start` up to `end`, and no other pixels.
 internal fn Ring.fill(
   self,

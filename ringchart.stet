@@ -232,20 +232,7 @@ pub fn Chart.flush<E>(edit self, put: fn(Int, Int, u32) fails E) fails E {
     every rank in 0..@pixel_count() { @screen.is_right(@canvas, rank) }
   }
 
-  owed = @screen.owed(@canvas)
-  if owed.is_empty() { return }
-
-  for run in owed {
-    for rank in run.start..run.end {
-      (x, y, pixel) = @canvas.pixel_of(rank)
-      put(x, y, pixel) catch failure {
-        @screen.record_flush(@canvas, rank)
-        fail failure
-      }
-    }
-  }
-
-  @screen.record_flush(@canvas, @pixel_count())
+  @screen.flush(@canvas, put)
 }
 
 // Tells the chart that the screen's contents are unknown, so that all of the ring's pixels are

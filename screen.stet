@@ -1,9 +1,26 @@
 // Remembers what an app's screen has taken of a canvas, so that a flush sends only what it's owed.
 
-import ./canvas as canvases { Canvas, Look, Run }
+import ./canvas as canvases { Canvas, is_faded }
+import ./layout { Run, owner_of }
 
-// The ranks from `start` up to `end`, which had this look when the screen took them.
-type Patch { start: Int, end: Int, look: Look }
+// A pixel's owner and fading, which decide what's painted there.
+type Look { wedge: Int, is_faded: Bool }
+
+// The look that's painted at a rank, by Canvas's claim on its picture.
+spec fn look_at(canvas: Canvas, rank: Int) -> Look {
+  require 0 <= rank < canvas.ring.rank_count()
+
+  wedge = owner_of(canvas.edges, rank)
+  Look { wedge, is_faded: is_faded(wedge, canvas.highlight, canvas.empty_wedge) }
+}
+
+// The look that a wedge's pixels have now.
+fn look_of_wedge(canvas: Canvas, wedge: Int) -> Look {
+  Look { wedge, is_faded: is_faded(wedge, canvas.highlight, canvas.empty_wedge) }
+}
+
+// Ranks that had this look when the screen took them.
+type Patch { run: Run, look: Look }
 
 // Nothing is known of a rank that's in no patch. Flushes that fail can leave patches from many
 // different frames.
@@ -13,9 +30,9 @@ pub type Screen { pub readonly wedge_count: Size, patches: List<Patch> }
 spec fn are_in_order(patches: [Patch], wedge_count: Int) -> Bool {
   opaque
   every j, patch in patches {
-    patch.start < patch.end
+    patch.run.start < patch.run.end
       and 0 <= patch.look.wedge < wedge_count
-      and every i in 0..j { patches[i].end <= patch.start }
+      and every i in 0..j { patches[i].run.end <= patch.run.start }
   }
 }
 
@@ -23,20 +40,46 @@ spec fn are_in_order(patches: [Patch], wedge_count: Int) -> Bool {
 spec fn Screen.has(self, rank: Int, look: Look) -> Bool { has_look(@patches, rank, look) }
 
 spec fn has_look(patches: [Patch], rank: Int, look: Look) -> Bool {
-  any patch in patches { patch.start <= rank < patch.end and patch.look == look }
+  any patch in patches {
+    patch.run.start <= rank < patch.run.end and patch.look == look
+  }
 }
 
 // Whether the screen is known to look like the canvas at this rank.
 pub spec fn Screen.is_right(self, canvas: Canvas, rank: Int) -> Bool {
   require 0 <= rank < canvas.ring.rank_count()
 
-  @has(rank, canvas.look_at(rank))
+  @has(rank, look_at(canvas, rank))
 }
 
 pub fn Screen.unknown(wedge_count: Size) -> Screen { Screen { wedge_count, patches: [] } }
 
+// Passes `put` each pixel that's owed, until it fails, and records how far that got.
+pub fn Screen.flush<E>(edit self, canvas: Canvas, put: fn(Int, Int, u32) fails E) fails E {
+  proved require @wedge_count == canvas.colors.size
+  claim @wedge_count == old @wedge_count
+  claim if succeeds {
+    every rank in 0..canvas.ring.pixel_count() { @is_right(canvas, rank) }
+  }
+
+  owed = @owed(canvas)
+  if owed.is_empty() { return }
+
+  for run in owed {
+    for rank in run.start..run.end {
+      (x, y) = canvas.ring.column_and_row(rank)
+      put(x, y, canvas.picture[canvas.ring.offset(rank)]) catch failure {
+        @record_flush(canvas, rank)
+        fail failure
+      }
+    }
+  }
+
+  @record_flush(canvas, canvas.ring.pixel_count())
+}
+
 // The ranks at which the screen isn't known to look like the canvas, in order and each once.
-pub fn Screen.owed(self, canvas: Canvas) -> List<Run> {
+fn Screen.owed(self, canvas: Canvas) -> List<Run> {
   proved require @wedge_count == canvas.colors.size
   claim are_apart(result, canvas.ring.pixel_count())
   claim every rank in 0..canvas.ring.pixel_count() {
@@ -48,13 +91,13 @@ pub fn Screen.owed(self, canvas: Canvas) -> List<Run> {
   for done, patch in @patches {
     // The ranks before `next` are settled, and the patches so far put no later one right.
     invariant 0 <= next <= pixels and are_apart(runs, next)
-    invariant every later in done..@patches.size { next <= max(@patches[later].start, 0) }
+    invariant every later in done..@patches.size { next <= max(@patches[later].run.start, 0) }
     invariant every rank in 0..pixels {
-      has_look(@patches[..done], rank, canvas.look_at(rank))
+      has_look(@patches[..done], rank, look_at(canvas, rank))
         == (rank < next and not has_rank(runs, rank))
     }
 
-    Run { start, end } = patch.right_part(canvas) else continue
+    Run { start, end } = patch.matching_run(canvas) else continue
     if next < start { runs.push(Run { start: next, end: start }) }
     next = end
   }
@@ -74,32 +117,36 @@ spec fn are_apart(runs: [Run], limit: Int) -> Bool {
 }
 
 // The part of a patch that still looks like the canvas, or none if no part does.
-fn Patch.right_part(self, canvas: Canvas) -> Run? {
+fn Patch.matching_run(self, canvas: Canvas) -> Run? {
   proved require 0 <= @look.wedge < canvas.colors.size
   claim if result is some(run) {
-    max(@start, 0) <= run.start < run.end <= min(@end, canvas.ring.pixel_count())
+    max(@run.start, 0) <= run.start < run.end <= min(@run.end, canvas.ring.pixel_count())
   }
 
   claim every rank in 0..canvas.ring.pixel_count() {
     (result is some(run) and run.start <= rank < run.end)
-      == (@start <= rank < @end and @look == canvas.look_at(rank))
+      == (@run.start <= rank < @run.end and @look == look_at(canvas, rank))
   }
 
-  start = max(@start, canvas.edges[@look.wedge])
-  end = min(@end, canvas.edges[@look.wedge + 1])
-  if start < end and @look == canvas.look(@look.wedge) { Run { start, end } } else { none }
+  start = max(@run.start, canvas.edges[@look.wedge])
+  end = min(@run.end, canvas.edges[@look.wedge + 1])
+  if start < end and @look == look_of_wedge(canvas, @look.wedge) {
+    Run { start, end }
+  } else {
+    none
+  }
 }
 
 // Records a flush that stopped at this rank. The screen now looks like the canvas before it, and as
 // it did after it. The pixel at `stop` itself may or may not have arrived.
-pub fn Screen.record_flush(edit self, canvas: Canvas, stop: Int) {
+fn Screen.record_flush(edit self, canvas: Canvas, stop: Int) {
   proved require @wedge_count == canvas.colors.size, 0 <= stop <= canvas.ring.rank_count()
   claim @wedge_count == old @wedge_count
   claim every rank in 0..canvas.ring.pixel_count() {
     every look: Look {
       @has(rank, look)
         == if rank < stop {
-          look == canvas.look_at(rank)
+          look == look_at(canvas, rank)
         } else {
           rank > stop and (old self).has(rank, look)
         }
@@ -114,31 +161,34 @@ pub fn Screen.record_flush(edit self, canvas: Canvas, stop: Int) {
 // Replaces the patches with the canvas's wedges, as far as `stop`.
 fn copy_wedges(canvas: Canvas, stop: Int, edit patches: List<Patch>) {
   proved require 0 <= stop <= canvas.ring.rank_count()
-  claim are_in_order(patches, canvas.colors.size) and every patch in patches { patch.end <= stop }
+  claim are_in_order(patches, canvas.colors.size)
+    and every patch in patches { patch.run.end <= stop }
   claim every rank in 0..canvas.ring.pixel_count() {
     every look: Look {
-      has_look(patches, rank, look) == (rank < stop and look == canvas.look_at(rank))
+      has_look(patches, rank, look) == (rank < stop and look == look_at(canvas, rank))
     }
   }
 
   patches.clear()
   for wedge in 0..canvas.colors.size {
-    invariant every patch in patches { patch.end <= min(canvas.edges[wedge], stop) }
+    invariant every patch in patches { patch.run.end <= min(canvas.edges[wedge], stop) }
     invariant every rank in 0..canvas.ring.pixel_count() {
       every look: Look {
         has_look(patches, rank, look)
-          == (rank < min(canvas.edges[wedge], stop) and look == canvas.look_at(rank))
+          == (rank < min(canvas.edges[wedge], stop) and look == look_at(canvas, rank))
       }
     }
 
     (start, end) = (canvas.edges[wedge], min(canvas.edges[wedge + 1], stop))
-    if start < end { patches.push(Patch { start, end, look: canvas.look(wedge) }) }
+    if start < end {
+      patches.push(Patch { run: Run { start, end }, look: look_of_wedge(canvas, wedge) })
+    }
   }
 }
 
 // The patches, cut down to the ranks after `stop`.
 fn Screen.patches_after(self, stop: Size) -> List<Patch> {
-  claim are_in_order(result, @wedge_count) and every patch in result { patch.start > stop }
+  claim are_in_order(result, @wedge_count) and every patch in result { patch.run.start > stop }
   claim every rank: Int {
     every look: Look {
       has_look(result, rank, look) == (rank > stop and @has(rank, look))
@@ -148,7 +198,7 @@ fn Screen.patches_after(self, stop: Size) -> List<Patch> {
   var patches = List<Patch>()
   for done, patch in @patches {
     invariant every kept in patches {
-      kept.start > stop and done > 0 and kept.end <= @patches[done - 1].end
+      kept.run.start > stop and done > 0 and kept.run.end <= @patches[done - 1].run.end
     }
 
     invariant every rank: Int {
@@ -157,8 +207,8 @@ fn Screen.patches_after(self, stop: Size) -> List<Patch> {
       }
     }
 
-    start = max(patch.start, stop + 1)
-    if start < patch.end { patches.push(Patch { ..patch, start }) }
+    (start, end) = (max(patch.run.start, stop + 1), patch.run.end)
+    if start < end { patches.push(Patch { ..patch, run: Run { start, end } }) }
   }
 
   patches
