@@ -92,7 +92,9 @@ pub fn Canvas.repaint(edit self, edges: [Int], highlight: Int?) -> Int {
     }
 
     fades = is_faded(wedge, highlight, @empty_wedge)
-    is_all_stale = changes_fading(wedge, @highlight, highlight, @empty_wedge)
+
+    // The first test is only for speed. No frame of an animation changes the highlight.
+    is_all_stale = highlight != @highlight and fades != is_faded(wedge, @highlight, @empty_wedge)
     [behind, ahead] = stale_runs(wedge, @edges, edges, is_all_stale)
     proof gains_are_the_changes(wedge, @edges, edges, @ring.pixel_count())
     @ring.fill(behind.start, behind.end, color, fades, edit @picture)
@@ -103,6 +105,21 @@ pub fn Canvas.repaint(edit self, edges: [Int], highlight: Int?) -> Int {
   @edges.copy_from(edges)
   @highlight = highlight
   repainted
+}
+
+// The ranks of a wedge that need painting after a move. Unless they all do, it's those that the
+// wedge gained. There's a run on each side of where it was, and either may be empty.
+fn stale_runs(wedge: Int, before: [Int], after: [Int], is_all_stale: Bool) -> [Run; 2] {
+  proved require 0 <= wedge < after.size - 1,
+    before.size == after.size,
+    after[wedge] <= after[wedge + 1]
+
+  (start, end) = (after[wedge], after[wedge + 1])
+  if is_all_stale { return [Run { start, end }, Run { start: end, end }] }
+  [
+    Run { start, end: before[wedge].clamp(start, end) },
+    Run { start: before[wedge + 1].clamp(start, end), end },
+  ]
 }
 
 pub fn Canvas.set_highlight(edit self, highlight: Int?) {
@@ -121,23 +138,4 @@ pub fn Canvas.anchor(self, wedge: Int) -> (Int, Int)? {
   (start, end) = (@edges[wedge], @edges[wedge + 1])
   if start == end { return none }
   @ring.column_and_row(@ring.anchor_rank(start, end))
-}
-
-fn changes_fading(wedge: Int, before: Int?, after: Int?, empty_wedge: Int) -> Bool {
-  before != after and is_faded(wedge, before, empty_wedge) != is_faded(wedge, after, empty_wedge)
-}
-
-// The ranks of a wedge that need painting after a move. Unless they all do, it's those that the
-// wedge gained. There's a run on each side of where it was, and either may be empty.
-fn stale_runs(wedge: Int, before: [Int], after: [Int], is_all_stale: Bool) -> [Run; 2] {
-  proved require 0 <= wedge < after.size - 1,
-    before.size == after.size,
-    after[wedge] <= after[wedge + 1]
-
-  (start, end) = (after[wedge], after[wedge + 1])
-  if is_all_stale { return [Run { start, end }, Run { start: end, end }] }
-  [
-    Run { start, end: before[wedge].clamp(start, end) },
-    Run { start: before[wedge + 1].clamp(start, end), end },
-  ]
 }
