@@ -67,8 +67,8 @@ pub fn Screen.flush<E>(edit self, canvas: Canvas, put: fn(Int, Int, u32) fails E
 
   for run in owed {
     for rank in run.start..run.end {
-      (x, y) = canvas.ring.column_and_row(rank)
-      put(x, y, canvas.picture[canvas.ring.offset(rank)]) catch failure {
+      (x, y, pixel) = pixel_of(canvas, rank)
+      put(x, y, pixel) catch failure {
         @record_flush(canvas, rank)
         fail failure
       }
@@ -76,6 +76,15 @@ pub fn Screen.flush<E>(edit self, canvas: Canvas, put: fn(Int, Int, u32) fails E
   }
 
   @record_flush(canvas, canvas.ring.pixel_count())
+}
+
+// Returns a rank's column and row, and what's painted there. It's apart from `flush` because claims
+// can't show that an index is safe in a generic function.
+fn pixel_of(canvas: Canvas, rank: Int) -> (Int, Int, u32) {
+  proved require 0 <= rank < canvas.ring.rank_count()
+
+  (x, y) = canvas.ring.column_and_row(rank)
+  (x, y, canvas.picture[canvas.ring.offset(rank)])
 }
 
 // The ranks at which the screen isn't known to look like the canvas, in order and each once.

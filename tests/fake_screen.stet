@@ -19,12 +19,21 @@ pub fn FakeScreen.new(diameter: Int) -> FakeScreen {
 // Flushes the chart, refusing any pixel past the limit. Returns how many pixels it took.
 pub fn FakeScreen.flush(edit self, edit chart: Chart, limit: Int? = none) -> Int fails Busy {
   @offered.clear()
+
+  // The package's `must not panic` covers this closure, so the pixels are drawn afterward.
   chart.flush((x, y, pixel) => {
     is_full = @offered.size == limit
     @offered.push((x, y, pixel))
     if is_full { fail Busy {} }
-    @pixels[y * @diameter + x] = pixel
-  })
+  }) catch busy {
+    @draw_first(@offered.size - 1)
+    fail busy
+  }
 
+  @draw_first(@offered.size)
   @offered.size
+}
+
+fn FakeScreen.draw_first(edit self, count: Int) {
+  for (x, y, pixel) in @offered[..count] { @pixels[y * @diameter + x] = pixel }
 }
