@@ -18,7 +18,7 @@ import ./geometry { is_within }
 import ./layout { count_changes, count_owned, covers, edges_of, wedge_owns_its_width, width }
 import ./levels { Level, can_open, descend, opened }
 import ./ring as rings
-import ./screen as screens { Screen }
+import ./screen as screens { Screen, pixel_of }
 import ./selection as selecting { carry_over, holder_of, own_wedge, why_not_held }
 import ./shares as sharing { Shares, are_acceptable, is_fair, is_too_small, share_out }
 
@@ -232,7 +232,20 @@ pub fn Chart.flush<E>(edit self, put: fn(Int, Int, u32) fails E) fails E {
     every rank in 0..@pixel_count() { @screen.is_right(@canvas, rank) }
   }
 
-  @screen.flush(@canvas, put)
+  owed = @screen.owed(@canvas)
+  if owed.is_empty() { return }
+
+  for run in owed {
+    for rank in run.start..run.end {
+      (x, y, pixel) = pixel_of(@canvas, rank)
+      put(x, y, pixel) catch failure {
+        @screen.record_flush(@canvas, rank)
+        fail failure
+      }
+    }
+  }
+
+  @screen.record_flush(@canvas, @pixel_count())
 }
 
 // Tells the chart that the screen's contents are unknown, so that all of the ring's pixels are

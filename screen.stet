@@ -54,33 +54,9 @@ pub spec fn Screen.is_right(self, canvas: Canvas, rank: Int) -> Bool {
 
 pub fn Screen.unknown(wedge_count: Size) -> Screen { Screen { wedge_count, patches: [] } }
 
-// Passes `put` each pixel that's owed, until it fails, and records how far that got.
-pub fn Screen.flush<E>(edit self, canvas: Canvas, put: fn(Int, Int, u32) fails E) fails E {
-  proved require @wedge_count == canvas.colors.size
-  claim @wedge_count == old @wedge_count
-  claim if succeeds {
-    every rank in 0..canvas.ring.pixel_count() { @is_right(canvas, rank) }
-  }
-
-  owed = @owed(canvas)
-  if owed.is_empty() { return }
-
-  for run in owed {
-    for rank in run.start..run.end {
-      (x, y, pixel) = pixel_of(canvas, rank)
-      put(x, y, pixel) catch failure {
-        @record_flush(canvas, rank)
-        fail failure
-      }
-    }
-  }
-
-  @record_flush(canvas, canvas.ring.pixel_count())
-}
-
-// Returns a rank's column and row, and what's painted there. It's apart from `flush` because claims
-// can't show that an index is safe in a generic function.
-fn pixel_of(canvas: Canvas, rank: Int) -> (Int, Int, u32) {
+// Returns a rank's column and row, and what's painted there. It's apart from `Chart.flush` because
+// claims can't show that an index is safe in a generic function.
+pub fn pixel_of(canvas: Canvas, rank: Int) -> (Int, Int, u32) {
   proved require 0 <= rank < canvas.ring.rank_count()
 
   (x, y) = canvas.ring.column_and_row(rank)
@@ -88,7 +64,7 @@ fn pixel_of(canvas: Canvas, rank: Int) -> (Int, Int, u32) {
 }
 
 // The ranks at which the screen isn't known to look like the canvas, in order and each once.
-fn Screen.owed(self, canvas: Canvas) -> List<Run> {
+pub fn Screen.owed(self, canvas: Canvas) -> List<Run> {
   proved require @wedge_count == canvas.colors.size
   claim are_apart(result, canvas.ring.pixel_count())
   claim every rank in 0..canvas.ring.pixel_count() {
@@ -148,7 +124,7 @@ fn Patch.matching_run(self, canvas: Canvas) -> Run? {
 
 // Records a flush that stopped at this rank. The screen now looks like the canvas before it, and as
 // it did after it. The pixel at `stop` itself may or may not have arrived.
-fn Screen.record_flush(edit self, canvas: Canvas, stop: Int) {
+pub fn Screen.record_flush(edit self, canvas: Canvas, stop: Int) {
   proved require @wedge_count == canvas.colors.size, 0 <= stop <= canvas.ring.rank_count()
   claim @wedge_count == old @wedge_count
   claim every rank in 0..canvas.ring.pixel_count() {
