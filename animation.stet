@@ -1,6 +1,7 @@
 // Moves the wedges' edges from one layout to another as time passes. It says which edges to paint,
 // and leaves the painting to its caller.
 
+import ./bounds { max_list_size }
 import ./layout { covers, width }
 import ./ring { max_diameter }
 

@@ -2,6 +2,7 @@
 // edges, and the edges can't be moved without repainting, so the two can't disagree.
 // This file does the painting, and taps.stet answers the taps.
 
+import ./bounds { max_list_size }
 import ./geometry { is_within }
 import ./layout { Run, changes_owner, count_changes, covers, owner_of, width }
 import ./ring { Color, Ring }

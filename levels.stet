@@ -1,6 +1,7 @@
 // Works out what a ring stands for once its remainder has been opened some number of times.
 
-import ./shares { BadAmounts, add_up, are_acceptable, is_below_minimum, is_too_small, max_int }
+import ./bounds { max_int }
+import ./shares { BadAmounts, add_up, are_acceptable, is_below_minimum, is_too_small }
 
 // It has an amount for every category, which is 0 for those that are outside the level.
 pub data Level { depth: Int, amounts: List<Int>, total: Int }

@@ -465,6 +465,9 @@ fn columns_in_row(up: Int, diameter: Diameter, hole: Int) -> (Int, Int) {
 // Orders two pixels of the top right quarter by angle, and outward if they have the same one.
 fn comes_before(a: Direction, b: Direction) -> Bool {
   cross = Int(a.up) * b.right - Int(a.right) * b.up
+
+  // Unlike `or` and `and`, these don't branch, and a sort's comparisons are hard to predict. With
+  // those, ranking a ring 1024 across takes about a fifth longer.
   (cross > 0) | ((cross == 0) & (a.up < b.up))
 }
 

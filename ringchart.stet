@@ -13,6 +13,7 @@ must not panic
 must terminate
 
 import ./animation as animations { Animation, between, is_on_the_way }
+import ./bounds { max_list_size }
 import ./canvas as canvases { Canvas }
 import ./geometry { is_within }
 import ./layout { count_changes, count_owned, covers, edges_of, wedge_owns_its_width, width }

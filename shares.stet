@@ -1,11 +1,8 @@
 // Shares a whole number of pixels among categories. It knows nothing of where the pixels are.
 
+import ./bounds { max_int, max_list_size }
+
 part proofs/shares
-
-const max_list_size = 1 << 48
-
-// A `proved require` mustn't call ordinary code, not even this. `Ring.rank_count` says why.
-pub const max_int = Int.max_value()
 
 // What each slice stands for, and how many pixels it gets. Both lists have an item for each
 // category, which is 0 if it has no slice of its own, and then one at `remainder_wedge`.

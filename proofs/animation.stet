@@ -1,7 +1,7 @@
 part of animation
 
 pub proof fn edges_never_go_back(from: [Int], to: [Int], earlier: Progress, later: Progress) {
-  require from.size == to.size, from.size <= 1 << 48, earlier <= later
+  require from.size == to.size, from.size <= max_list_size, earlier <= later
   require from.all(edge => 0 <= edge <= max_pixels), to.all(edge => 0 <= edge <= max_pixels)
   claim every i, edge in between(from, to, later) {
     is_on_the_way(edge, between(from, to, earlier)[i], to[i])

@@ -8,7 +8,7 @@ proof fn gains_are_the_changes(wedge: Int, before: [Int], after: [Int], pixels: 
     0 <= wedge < after.size - 1
 
   // `stale_runs` is code, which has limits.
-  require pixels <= Int.max_value(), after.size <= 1 << 48
+  require pixels <= Int.max_value(), after.size <= max_list_size
 
   spec behind = stale_runs(wedge, before, after, false)[0]
   spec ahead = stale_runs(wedge, before, after, false)[1]

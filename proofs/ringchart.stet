@@ -87,7 +87,7 @@ proof fn remainder_decides_opening(chart: Chart) {
 }
 
 proof fn shares_follow_the_level(amounts: [Int], shares: Shares, pixels: Size, minimum: Int) {
-  require pixels > 0, 0 < minimum <= Int.max_value(), amounts.size < 1 << 48
+  require pixels > 0, 0 < minimum <= Int.max_value(), amounts.size < max_list_size
   require shares == share_out(amounts, pixels, minimum)
   claim (shares.sizes[shares.remainder_wedge] > 0) == any amount in amounts {
     amount > 0 and is_too_small(amount, amounts.sum(), pixels, minimum)
