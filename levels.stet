@@ -57,7 +57,7 @@ pub fn descend(amounts: [Int], depth: Int, pixels: Size, minimum: Int) -> Level 
 
   var level = Level { depth: 0, total: add_up(amounts), amounts }
 
-  // An app that says `must terminate` can't prove that a `while` here would end.
+  // An app needs this to be a `for`. See CONTRIBUTING.md.
   for reached in 0..depth {
     invariant level.depth == reached and level.is_part_of(amounts)
 

@@ -103,8 +103,7 @@ pub fn Ring.new(diameter: Int, thickness: Int) -> Ring fails BadShape {
 // How many pixels the ring has to share out, counting the partly covered ones on its rims.
 pub fn Ring.pixel_count(self) -> Size { @ranked.size }
 
-// The same, for a `proved require`. If one calls ordinary code, an app's proofs have to assume that
-// the call returns, and then they can't satisfy its `must not panic`.
+// The same, for a `proved require`. See CONTRIBUTING.md.
 internal spec fn Ring.rank_count(self) -> Int { @ranked.size }
 
 // Where the pixel of this rank is in the picture, counting row by row.

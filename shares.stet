@@ -186,7 +186,7 @@ fn apportion(amounts: [Int], total: Int, pixels: Size) -> List<Int> {
   spec wholes = sizes
   proof rounding_loss(amounts, total, pixels)
 
-  // This package's own proof finds these unaided, but the proof in an app that imports it doesn't.
+  // An app needs these steps. See CONTRIBUTING.md.
   prove every i, amount in amounts {
     0 <= amount <= total
       and wholes[i] == amount * pixels / total

@@ -28,7 +28,7 @@ pub type Chart {
   claim every wedge, category in @categories { @canvas.colors[wedge] == category.color }
   claim @canvas.colors[@shares.remainder_wedge] == @remainder.color
 
-  // Without this, the proof in an app that imports the package can't use `share_out`'s claims.
+  // An app needs this claim. See CONTRIBUTING.md.
   claim share_out(@level.amounts, @canvas.ring.pixel_count(), @visible_minimum) returns _
 
   // The wedges have the sizes that were shared out, or are on their way to them.

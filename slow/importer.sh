@@ -1,6 +1,5 @@
 #!/bin/sh
-# Runs and proves README.md's example as an app of its own. Because of `must not panic`, an app
-# proves part of this package again, and that can fail even when the package's own proof passes.
+# Runs and proves README.md's example as an app of its own. CONTRIBUTING.md says when to run it.
 set -e
 . "$(dirname "$0")/common/new_app.sh"
 

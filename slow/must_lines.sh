@@ -1,6 +1,5 @@
 #!/bin/sh
-# Releases apps that import this package under a `must` line. Each app proves the parts that it uses
-# for itself, and that can fail even when the package's own proof passes.
+# Releases apps that import this package under a `must` line. CONTRIBUTING.md says when to run it.
 set -e
 . "$(dirname "$0")/common/new_app.sh"
 
