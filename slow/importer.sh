@@ -13,5 +13,6 @@ for example in $(seq "$(grep -c '^```stet$' "$package/README.md")"); do
   block stet "$example" > src/main.stet
   stet run src/main.stet > printed.txt
   block text "$example" | diff - printed.txt
+  rm -rf proofs  # Each example has to be proved without what the last one found.
   stet prove --fresh
 done
