@@ -113,6 +113,8 @@ pub fn Animation.advance(edit self, elapsed: Duration) -> List<Int>? {
   edit move = @move else return none
   spec earlier = move.progress
   proof ease_never_goes_back(move.elapsed, move.elapsed + elapsed, move.duration, move.curve)
+
+  // The least progress moves each edge by a pixel or more, since `between` rounds that way.
   if was_stalled and move.elapsed == 0s { move.progress = 1 }
 
   move.elapsed += elapsed
@@ -120,6 +122,8 @@ pub fn Animation.advance(edit self, elapsed: Duration) -> List<Int>? {
   if eased > 0 { move.progress = eased } else { @is_stalled = true }
 
   edges = between(move.from, move.to, move.progress)
+
+  // The progress hasn't gone back, so no edge has.
   proof edges_never_go_back(move.from, move.to, earlier, move.progress)
   if eased == finished { @move = none }
   edges

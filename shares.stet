@@ -200,6 +200,8 @@ fn apportion(amounts: [Int], total: Int, pixels: Size) -> List<Int> {
   prove priorities.count(p => p > 0) == amounts.count(amount => amount * pixels % total > 0)
   prove 0 <= spare <= priorities.count(p => p > 0)
   prove if priorities.count(p => p > 0) > 0 { spare > 0 }
+
+  // Only an amount that would vanish has a priority above the total.
   prove every i, amount in amounts { (priorities[i] > total) == (0 < amount * pixels < total) }
   prove every i, amount in amounts {
     if amount > 0 and wholes[i] == 0 { priorities[i] > total and spare > 0 }

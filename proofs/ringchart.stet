@@ -83,6 +83,8 @@ proof fn remainder_decides_opening(chart: Chart) {
   }
 
   prove kept.sum() + combined == chart.level.total
+
+  // Some money is outside the remainder just if a category kept its own.
   prove (kept.sum() > 0) == any index in 0..remainder { kept[index] > 0 }
 }
 
